@@ -1,0 +1,18 @@
+# Notes
+
+## Open questions
+- **What are the real format's bytes?** SPEC.md names what the format allows, but gives no layout
+  and no sample. The layout here is our own, so try a pack on a real vehicle computer first.
+- **What does the planning system export?** We assume a CSV with a row for each stop of each trip,
+  and one time at each stop, in whole minutes.
+- **Do vehicles need a trip's id?** We assume that they don't, since a repeating departure has
+  nowhere to keep one. In a pack, a trip is its line, its service day, its stops and its minutes.
+
+## Rules that must always hold
+1. Every trip reads back with exactly its own stops and minutes.
+2. No trip is lost, and no extra trip appears.
+3. A trip after midnight stays on its original service day.
+4. A stop where boarding is forbidden never inherits permission from a shared pattern.
+5. A new pack is saved only if the old reader finds the same departures at every stop in it as in
+   the old writer's file. Otherwise the pack that was there is left alone.
+6. A new pack is never larger than the old writer's.
