@@ -1,0 +1,3 @@
+# stoppack
+
+Writes small timetable packs for a transit authority's vehicle computers.
