@@ -1,0 +1,3 @@
+module stoppack
+
+go 1.23
