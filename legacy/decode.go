@@ -32,6 +32,8 @@ func Open(file []byte) (*Pack, error) {
 	if in.err != nil {
 		return nil, in.err
 	}
+
+	pack.indexVisits()
 	return pack, nil
 }
 

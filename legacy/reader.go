@@ -4,6 +4,7 @@ package legacy
 type Pack struct {
 	stops  []string
 	groups []group
+	visits [][]visit // for each stop
 }
 
 type patternStop struct {

@@ -89,7 +89,24 @@ func TestNoDamageCausesAPanic(t *testing.T) {
 		for value := range 256 {
 			if pack, err := Open(sealed(body[:at], []byte{byte(value)}, body[at+1:])); err == nil {
 				pack.Trips()
+				pack.Departures("B")
 			}
 		}
 	}
+}
+
+func TestDeparturesOfAStop(t *testing.T) {
+	pack := mustOpen(t, sealed(sampleNames, samplePatterns, sampleProfiles, sampleGroups))
+	expectEqual(t, pack.Stops(), []string{"A", "B", "C"})
+	expectEqual(t, pack.Departures("A"), []Departure{
+		{"d", 1430, "7", "C", true},
+		{"d", 1450, "7", "C", true},
+	})
+	expectEqual(t, pack.Departures("B"), []Departure{
+		{"d", 1432, "7", "C", false},
+		{"d", 1452, "7", "C", false},
+		{"d", 60, "7", "C", false},
+	})
+	expectEqual(t, len(pack.Departures("C")), 0)
+	expectEqual(t, len(pack.Departures("nowhere")), 0)
 }
