@@ -1,0 +1,59 @@
+// Timetables for the other modules' tests.
+import ./timetable { Call, Minute, Trip }
+
+// Makes a trip from its stops, as in "A B! C", where boarding is forbidden at B.
+pub fn trip(stops: Str, minutes: [Int], day: Str = "weekday", line: Str = "55") -> Trip {
+  var calls = List<Call>()
+  for at, word in stops.words().list() {
+    calls.push(Call {
+      stop: word.trim_suffix("!"),
+      minute: Minute(minutes[at]),
+      can_board: not word.ends_with("!"),
+    })
+  }
+
+  Trip { day, line, calls }
+}
+
+pub type Few = Int where 0 <= it <= 3
+
+// Some trips along one road, which loops back to B. A sketch has few choices, so that generated
+// ones often share a route, part of one, their running times or a start.
+pub data Sketch {
+  is_sunday: Bool,
+  is_night_line: Bool,
+  first_stop: Few,
+  more_stops: Few,
+  forbidden_at: Few?,
+  delayed_after: Few?,
+  start: Few,
+  interval: Few,
+  repeats: Few,
+}
+
+const road: List<Text> = ["A", "B", "C", "D", "B", "C", "E", "F"]
+const running_times: List<Int> = [2, 0, 3, 2, 0, 200, 1, 1]
+
+// The first trip leaves between 23:50 and 24:05.
+fn Sketch.trip(self, repeat: Int) -> Trip {
+  var calls = List<Call>(), minute = 1430 + 5 * (@start + repeat * @interval)
+  for at in 0..@more_stops + 2 {
+    stop = road[@first_stop + at]
+    calls.push(Call { stop, minute: Minute(minute), can_board: @forbidden_at != at })
+    minute += running_times[@first_stop + at] + if @delayed_after == at { 1 } else { 0 }
+  }
+
+  day = if @is_sunday { "sunday" } else { "weekday" }
+  Trip { day, line: if @is_night_line { "55N" } else { "55" }, calls }
+}
+
+pub fn sketched_trips(sketches: [Sketch]) -> List<Trip> {
+  sketches.flat_map(sketch => List.filled_by(sketch.repeats + 1, repeat => sketch.trip(repeat)))
+}
+
+pub fn have_same_items<T: Equal>(first: [T], second: [T]) -> Bool {
+  first.size == second.size
+    and first.all(
+      item => first.count(other => other == item) == second.count(other => other == item)
+    )
+}
