@@ -1,5 +1,5 @@
 // Timetables for the other modules' tests.
-import ./timetable { Call, Minute, Trip }
+import ./timetable { Call, Minute, Trip, time_text }
 
 // Makes a trip from its stops, as in "A B! C", where boarding is forbidden at B.
 pub fn trip(stops: Str, minutes: [Int], day: Str = "weekday", line: Str = "55") -> Trip {
@@ -56,4 +56,18 @@ pub fn have_same_items<T: Equal>(first: [T], second: [T]) -> Bool {
     and first.all(
       item => first.count(other => other == item) == second.count(other => other == item)
     )
+}
+
+pub const csv_header = "trip,day,line,stop,time,boarding\n"
+
+pub fn csv_text(trips: [Trip]) -> Text {
+  var text: Text = csv_header
+  for id, one in trips {
+    for call in one.calls {
+      boarding = if call.can_board { "yes" } else { "no" }
+      text.add("{id},{one.day},{one.line},{call.stop},{time_text(call.minute)},{boarding}\n")
+    }
+  }
+
+  text
 }

@@ -12,3 +12,16 @@ pub data Trip { day: Text, line: Text, calls: List<Call> }
 
 // A trip, as it's seen from a stop that it leaves.
 pub data Departure { day: Text, minute: Minute, line: Text, destination: Text, can_board: Bool }
+
+// Reads a time such as 7:05, 07:05 or 24:10.
+pub fn parse_time(text: Str) -> Minute? {
+  (hour_digits, some(minute_digits)) = text.cut(':') else return none
+  hours = try u16.of(try hour_digits.parse_digits(10))
+  minutes = try minute_digits.parse_digits(10)
+  if minute_digits.size != 2 or minutes >= 60 { return none }
+  Minute.of(Int(hours) * 60 + Int(minutes))
+}
+
+pub fn time_text(minute: Minute) -> Text {
+  "{Int(minute / 60).zero_pad(2)}:{Int(minute % 60).zero_pad(2)}"
+}
