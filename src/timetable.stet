@@ -1,4 +1,5 @@
 // A timetable is a list of trips, in no particular order. Two trips may be alike in every way.
+import printf
 
 // Minutes count from the midnight that begins the service day, and go on past the next one. The
 // format gives them 16 bits.
@@ -12,6 +13,13 @@ pub data Trip { day: Text, line: Text, calls: List<Call> }
 
 // A trip, as it's seen from a stop that it leaves.
 pub data Departure { day: Text, minute: Minute, line: Text, destination: Text, can_board: Bool }
+
+pub Departure is Ordered
+
+pub fn Departure.description(self) -> Text {
+  note = if @can_board { "" } else { " (no boarding)" }
+  printf.replace_control_chars("{@day} {time_text(@minute)} line {@line} to {@destination}{note}")
+}
 
 // Reads a time such as 7:05, 07:05 or 24:10.
 pub fn parse_time(text: Str) -> Minute? {

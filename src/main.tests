@@ -1,0 +1,58 @@
+// These tests run the real main on a simulated machine, with the real Go code.
+import server/scenarios { CommandResult, read_file, run_command, write_file }
+import ./samples { csv_header }
+
+const line55: Str = embed "../examples/line55.csv"
+
+const from_kumpula = """
+  friday 06:36 line 55 to Koskela
+  friday 07:13 line 55 to Koskela
+  friday 07:28 line 55 to Koskela
+  friday 07:43 line 55 to Koskela
+  friday 07:58 line 55 to Koskela
+  friday 24:08 line 55N to Koskela (no boarding)
+  friday 24:38 line 55N to Koskela (no boarding)
+  friday 25:08 line 55N to Koskela (no boarding)
+
+  """
+
+fn with_tool(scene: fn()) {
+  scenarios.run(main, autostart: false, files: [("in.csv", line55)], scene)
+}
+
+fn refusal(path: Str, reason: Str) -> CommandResult {
+  CommandResult { exit_code: 2, stderr: "stoppack: \"{path}\": {reason}\n" }
+}
+
+test "the old writer's pack has the timetable's departures" with scenarios {
+  with_tool(() => {
+    expect run_command("write-old in.csv old.pack") == CommandResult {}
+    expect run_command("departures old.pack Kumpula") == CommandResult { stdout: from_kumpula }
+    expect run_command("departures old.pack Koskela") == CommandResult {}
+    expect run_command("departures old.pack Oulu")
+      == refusal("old.pack", "it has no stop named Oulu")
+  })
+}
+
+test "a bad timetable leaves the pack that was there" with scenarios {
+  (text, reason) = each(
+    ("", "it has no trips"),
+    (csv_header, "it has no trips"),
+    ("{csv_header}1,sat,55,A,7:00,yes\n", "line 2: the trip has only one stop"),
+  )
+  with_tool(() => {
+    write_file("bad.csv", text)
+    write_file("out.pack", "earlier")
+    expect run_command("write-old bad.csv out.pack") == refusal("bad.csv", "{reason}")
+    expect read_file("out.pack") == "earlier"
+  })
+}
+
+test "the wrong file is refused" with scenarios {
+  with_tool(() => {
+    expect run_command("write-old x out.pack") == refusal("x", "no such file or folder")
+    expect run_command("write-old in.csv ./in.csv")
+      == refusal("./in.csv", "the pack would replace the timetable")
+    expect run_command("departures in.csv A") == refusal("in.csv", "it isn't a timetable pack")
+  })
+}
