@@ -1,0 +1,30 @@
+// Stores sequences so that one which is part of another takes no room. It serves both for stop
+// patterns and for running time profiles.
+
+pub data Place { index: Size, offset: Size }
+
+// `places` says where each of the sequences that were given is in `wholes`.
+pub data Sharing<T> { wholes: List<List<T>>, places: List<Place> }
+
+// Keeps just the sequences that aren't part of a longer one, and each of those once.
+pub fn share<T: Key + Copy + Owned>(sequences: [List<T>]) -> Sharing<T> {
+  wanted = Set.of(sequences)
+  sizes = Set.of(sequences.map(sequence => sequence.size))
+  var wholes = List<List<T>>(), found = Map<List<T>, Place>()
+
+  // The longest come first, so a sequence has been found by its turn if it's part of any other.
+  for whole in wanted.keys().sorted_by(sequence => -sequence.size) {
+    if found.has(whole) { continue }
+    index = wholes.size
+    wholes.push(whole)
+    for size in sizes {
+      for offset in 0..whole.size - size + 1 {
+        part = whole[offset..offset + size]
+        if wanted.has(part) and not found.has(part) { found[part] = Place { index, offset } }
+      }
+    }
+  }
+
+  places = sequences.map(sequence => found.get(sequence) else panic("each is part of itself"))
+  Sharing { wholes, places }
+}
