@@ -1,0 +1,86 @@
+// Finds regular intervals among the minutes when some trips start.
+import ./timetable { Minute }
+
+pub data Series { first: Minute, count: Size, interval: Minute }
+
+// Returns series that have each of the starts as often as it's given, and no other.
+//
+// It makes two greedy tries and keeps the better one, which may not be the fewest possible.
+pub fn cover(starts: [Minute]) -> List<Series> {
+  by_nearest = cover_by(starts, :nearest)
+  by_longest = cover_by(starts, :longest)
+  if by_longest.size < by_nearest.size { by_longest } else { by_nearest }
+}
+
+// How to choose a series' interval.
+type Strategy =
+  | nearest  // The gap to the next start, which suits an interval that changes during the day.
+  | longest  // The gap that reaches the most starts, which suits "at 05 and 20 past each hour".
+
+fn cover_by(starts: [Minute], strategy: Strategy) -> List<Series> {
+  var uncovered = Uncovered.of(starts), series = List<Series>()
+  minutes = Set.of(starts).keys().sorted()
+  for at, first in minutes {
+    while uncovered.has(first) {
+      interval = match strategy {
+        :nearest => uncovered.interval_to_nearest(first, minutes[at + 1..])
+        :longest => uncovered.interval_of_longest(first, minutes[at + 1..])
+      }
+
+      // With no later start left, any interval gives a series of one.
+      series.push(uncovered.take_series(first, interval else 1))
+    }
+  }
+
+  series
+}
+
+// How many trips start at each minute, and aren't in a series yet.
+type Uncovered { counts: Map<Int, Int> }
+
+fn Uncovered.of(starts: [Minute]) -> Uncovered {
+  var counts = Map<Int, Int>()
+  for start in starts { counts.increment(start) }
+  Uncovered { counts }
+}
+
+fn Uncovered.count(self, minute: Int) -> Int { @counts.get(minute) else 0 }
+
+fn Uncovered.has(self, minute: Int) -> Bool { @count(minute) > 0 }
+
+// A series ends at the first gap, so a poor choice of interval only costs bytes.
+fn Uncovered.take_series(edit self, first: Minute, interval: Minute) -> Series {
+  var count = 0, minute = Int(first)
+  while @has(minute) {
+    @counts[minute] = @count(minute) - 1
+    count += 1
+    minute += interval
+  }
+
+  Series { first, count, interval }
+}
+
+fn Uncovered.interval_to_nearest(self, first: Minute, later: [Minute]) -> Minute? {
+  second = try later.first_where(minute => @has(minute))
+  second - first
+}
+
+fn Uncovered.interval_of_longest(self, first: Minute, later: [Minute]) -> Minute? {
+  last = try later.last()
+  var best: Minute? = none, best_count = 1
+  for second in later {
+    interval = second - first
+
+    // From here on, the intervals are too wide to fit a longer series in.
+    if first + best_count * interval > last { break }
+
+    var count = 1
+    while @has(first + count * interval) { count += 1 }
+    if count > best_count {
+      best = interval
+      best_count = count
+    }
+  }
+
+  best
+}
