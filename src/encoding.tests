@@ -1,0 +1,52 @@
+// These tests give our bytes to the real Go reader.
+import ./legacy { Legacy, Reader }
+import ./samples { Sketch, have_same_items, sketched_trips, trip }
+import ./timetable { Call, Minute, Trip }
+
+fn expect_exact_and_no_larger(trips: [Trip]) {
+  file = encode(Pack.of(trips))
+  expect have_same_items(Reader.open(file).trips(), trips)
+  expect file.size <= Legacy.write(trips).size
+}
+
+test "trips with much in common read back" (sketches: List<Sketch>) {
+  expect_exact_and_no_larger(sketched_trips(sketches))
+}
+
+type SomeCalls = List<Call> where it.size >= 2
+
+test "trips with any names and minutes read back" (drawn: List<(Text, Text, SomeCalls)>) {
+  expect_exact_and_no_larger(drawn.map(((day, line, calls)) => {
+    Trip { day, line, calls: calls.sorted_by(call => call.minute) }
+  }))
+}
+
+test "trips with nothing in common read back, when indexes take two bytes" {
+  expect_exact_and_no_larger(
+    List.filled_by(300, n => trip("A{n} B{n}!", [n, 2 * n], "day {n}", "{n}"))
+  )
+}
+
+test "Saturday's 24:10 and Sunday's 00:10 stay apart" {
+  expect_exact_and_no_larger([
+    trip("A B", [1430, 1445], day: "saturday"),
+    trip("A B", [1450, 1465], day: "saturday"),
+    trip("A B", [10, 25], day: "sunday"),
+    trip("A B", [10, 25], day: "saturday"),
+  ])
+}
+
+test "a partial route keeps its own boarding rules, whatever the full route's are" {
+  full = trip("A {each("B", "B!")} {each("C", "C!")} D", [0, 1, 2, 3])
+  partial = trip("{each("B", "B!")} {each("C", "C!")}", [11, 12])
+  expect_exact_and_no_larger([full, partial])
+}
+
+test "a series may run to the format's last minute" {
+  expect_exact_and_no_larger([trip("A B", [0, 5]), trip("A B", [65_530, 65_535])])
+}
+
+test "a single trip gets the same bytes as from the old writer" {
+  trips = [trip("Töölö Kamppi! Ääninen Töölö", [1438, 1438, 1700, 1701])]
+  expect encode(Pack.of(trips)) == Legacy.write(trips)
+}
