@@ -1,28 +1,40 @@
 import cli
 import io
+import printf
 import system
+import ./comparison { Comparison }
 import ./legacy { Legacy, Reader }
 import ./timetable { Trip }
 import ./timetable_csv
 
 // Writes timetable packs for vehicle computers, and reads them as a vehicle does.
 type Command =
-  | write_old(timetable: cli.File, pack: cli.File)  // write a pack with the old writer
-  | departures(pack: cli.File, stop: Text)          // list what leaves a stop
+  | write_old(timetable: cli.File, pack: cli.File)   // write a pack with the old writer
+  | compare(old_pack: cli.File, new_pack: cli.File)  // list the differences between two packs
+  | departures(pack: cli.File, stop: Text)           // list what leaves a stop
 
 Command is cli.Cli
 
-fn main() -> u8 {
-  command = cli.read<Command>("stoppack") catch e { return cli.report(e) }
-  run(command) catch e { return io.report(2, "stoppack: {e}") }
-  0
+table Outcome  | exit_code: u8 {
+  done         | 0
+  packs_differ | 1
+  failed       | 2
 }
 
-fn run(command: Command) {
+fn main() -> u8 {
+  command = cli.read<Command>("stoppack") catch e { return cli.report(e) }
+  outcome = run(command) catch e { return io.report(Outcome.failed.exit_code, "stoppack: {e}") }
+  outcome.exit_code
+}
+
+fn run(command: Command) -> Outcome {
   match command {
     :write_old(source, target) => write_old(source.path(), target.path())
+    :compare(old_pack, new_pack) => return compare(old_pack.path(), new_pack.path())
     :departures(pack, stop) => print_departures(pack.path(), stop)
   }
+
+  :done
 }
 
 fn write_old(source: Path, target: Path) {
@@ -30,11 +42,20 @@ fn write_old(source: Path, target: Path) {
   io.save(target, Legacy.write(read_timetable(source)))
 }
 
+fn compare(old_path: Path, new_path: Path) -> Outcome {
+  compared = Comparison.of(open_pack(old_path), open_pack(new_path))
+  for line in compared.report() { print(line) }
+  if compared.is_same() { :done } else { :packs_differ }
+}
+
 fn print_departures(path: Path, stop: Str) {
   reader = open_pack(path)
   if not reader.stops().has(stop) { fail BadFile { path, reason: "it has no stop named {stop}" } }
-  for departure in reader.departures(stop).sorted() { Console.print(departure.description()) }
+  for departure in reader.departures(stop).sorted() { print(departure.description()) }
 }
+
+// Names come from files, and mustn't be able to control the terminal.
+fn print(line: Str) { Console.print(printf.replace_control_chars(line)) }
 
 type BadFile { path: Path, reason: Text }
 

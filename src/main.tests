@@ -56,3 +56,18 @@ test "the wrong file is refused" with scenarios {
     expect run_command("departures in.csv A") == refusal("in.csv", "it isn't a timetable pack")
   })
 }
+
+test "compare exits with 1 and lists what differs" with scenarios {
+  differences = """
+    + from Kumpula: sunday 09:00 line 55 to Koskela
+    + trip: sunday line 55, Kumpula 09:00, Koskela 09:05 (no boarding)
+
+    """
+  with_tool(() => {
+    write_file("more.csv", "{line55}9,sunday,55,Kumpula,9:00,yes\n9,sunday,55,Koskela,9:05,no\n")
+    expect run_command("write-old in.csv a") == CommandResult {}
+    expect run_command("write-old more.csv b") == CommandResult {}
+    expect run_command("compare a b") == CommandResult { exit_code: 1, stdout: differences }
+    expect run_command("compare a a").exit_code == 0
+  })
+}

@@ -1,5 +1,4 @@
 // A timetable is a list of trips, in no particular order. Two trips may be alike in every way.
-import printf
 
 // Minutes count from the midnight that begins the service day, and go on past the next one. The
 // format gives them 16 bits.
@@ -14,11 +13,21 @@ pub data Trip { day: Text, line: Text, calls: List<Call> }
 // A trip, as it's seen from a stop that it leaves.
 pub data Departure { day: Text, minute: Minute, line: Text, destination: Text, can_board: Bool }
 
+pub Call is Ordered
+pub Trip is Ordered
 pub Departure is Ordered
 
 pub fn Departure.description(self) -> Text {
-  note = if @can_board { "" } else { " (no boarding)" }
-  printf.replace_control_chars("{@day} {time_text(@minute)} line {@line} to {@destination}{note}")
+  "{@day} {time_text(@minute)} line {@line} to {@destination}{boarding_note(@can_board)}"
+}
+
+pub fn Trip.description(self) -> Text {
+  calls = @calls.map(call => "{call.stop} {time_text(call.minute)}{boarding_note(call.can_board)}")
+  "{@day} line {@line}, {calls.join(", ")}"
+}
+
+fn boarding_note(can_board: Bool) -> Str {
+  if can_board { "" } else { " (no boarding)" }
 }
 
 // Reads a time such as 7:05, 07:05 or 24:10.
