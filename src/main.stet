@@ -3,15 +3,18 @@ import io
 import printf
 import system
 import ./comparison { Comparison }
+import ./encoding
 import ./legacy { Legacy, Reader }
+import ./pack { Pack }
 import ./timetable { Trip }
 import ./timetable_csv
 
 // Writes timetable packs for vehicle computers, and reads them as a vehicle does.
 type Command =
-  | write_old(timetable: cli.File, pack: cli.File)   // write a pack with the old writer
+  | write(timetable: cli.File, pack: cli.File)  // write a small pack, checked against the old one
+  | write_old(timetable: cli.File, pack: cli.File)  // write a pack with the old writer
   | compare(old_pack: cli.File, new_pack: cli.File)  // list the differences between two packs
-  | departures(pack: cli.File, stop: Text)           // list what leaves a stop
+  | departures(pack: cli.File, stop: Text)  // list what leaves a stop
 
 Command is cli.Cli
 
@@ -29,12 +32,41 @@ fn main() -> u8 {
 
 fn run(command: Command) -> Outcome {
   match command {
+    :write(source, target) => return write(source.path(), target.path())
     :write_old(source, target) => write_old(source.path(), target.path())
     :compare(old_pack, new_pack) => return compare(old_pack.path(), new_pack.path())
-    :departures(pack, stop) => print_departures(pack.path(), stop)
+    :departures(file, stop) => print_departures(file.path(), stop)
   }
 
   :done
+}
+
+fn write(source: Path, target: Path) -> Outcome {
+  refuse_to_overwrite(source, target)
+  (old_file, new_file) = both_files(read_timetable(source))
+  compared = compare_written(old_file, new_file)
+  if not compared.is_same() {
+    print_report(compared)
+    Log.line("stoppack: the new pack differs from the old writer's, so it wasn't saved")
+    return :packs_differ
+  }
+
+  io.save(target, new_file)
+  print_report(compared)
+  print(
+    "Wrote {new_file.size.with_commas()} bytes, where the old writer takes {old_file.size.with_commas()}."
+  )
+  :done
+}
+
+fn both_files(trips: [Trip]) -> (List<u8>, List<u8>) {
+  (Legacy.write(trips), encoding.encode(Pack.of(trips)))
+}
+
+fn compare_written(old_file: [u8], new_file: [u8]) -> Comparison {
+  Comparison.of(Reader.open(old_file), Reader.open(new_file)) catch e {
+    panic("the old reader refused a pack that was just made: {e.message}")
+  }
 }
 
 fn write_old(source: Path, target: Path) {
@@ -44,7 +76,7 @@ fn write_old(source: Path, target: Path) {
 
 fn compare(old_path: Path, new_path: Path) -> Outcome {
   compared = Comparison.of(open_pack(old_path), open_pack(new_path))
-  for line in compared.report() { print(line) }
+  print_report(compared)
   if compared.is_same() { :done } else { :packs_differ }
 }
 
@@ -52,6 +84,10 @@ fn print_departures(path: Path, stop: Str) {
   reader = open_pack(path)
   if not reader.stops().has(stop) { fail BadFile { path, reason: "it has no stop named {stop}" } }
   for departure in reader.departures(stop).sorted() { print(departure.description()) }
+}
+
+fn print_report(compared: Comparison) {
+  for line in compared.report() { print(line) }
 }
 
 // Names come from files, and mustn't be able to control the terminal.

@@ -1,6 +1,8 @@
 // These tests run the real main on a simulated machine, with the real Go code.
-import server/scenarios { CommandResult, read_file, run_command, write_file }
-import ./samples { csv_header }
+import server/scenarios {
+  CommandResult, check_all_or_nothing, check_concurrent, read_file, run_command, write_file,
+}
+import ./samples { csv_header, csv_text, trip }
 
 const line55: Str = embed "../examples/line55.csv"
 
@@ -43,7 +45,8 @@ test "a bad timetable leaves the pack that was there" with scenarios {
   with_tool(() => {
     write_file("bad.csv", text)
     write_file("out.pack", "earlier")
-    expect run_command("write-old bad.csv out.pack") == refusal("bad.csv", "{reason}")
+    expect run_command("{each("write", "write-old")} bad.csv out.pack")
+      == refusal("bad.csv", "{reason}")
     expect read_file("out.pack") == "earlier"
   })
 }
@@ -51,7 +54,7 @@ test "a bad timetable leaves the pack that was there" with scenarios {
 test "the wrong file is refused" with scenarios {
   with_tool(() => {
     expect run_command("write-old x out.pack") == refusal("x", "no such file or folder")
-    expect run_command("write-old in.csv ./in.csv")
+    expect run_command("{each("write", "write-old")} in.csv ./in.csv")
       == refusal("./in.csv", "the pack would replace the timetable")
     expect run_command("departures in.csv A") == refusal("in.csv", "it isn't a timetable pack")
   })
@@ -70,4 +73,50 @@ test "compare exits with 1 and lists what differs" with scenarios {
     expect run_command("compare a b") == CommandResult { exit_code: 1, stdout: differences }
     expect run_command("compare a a").exit_code == 0
   })
+}
+
+test "write saves a smaller pack with the same departures" with scenarios {
+  same = "Both packs have the same trips, and the same 30 departures at 5 stops.\n"
+  with_tool(() => {
+    expect run_command("write in.csv new.pack")
+      == CommandResult { stdout: "{same}Wrote 133 bytes, where the old writer takes 253.\n" }
+    expect run_command("departures new.pack Kumpula") == CommandResult { stdout: from_kumpula }
+    expect run_command("write-old in.csv old.pack") == CommandResult {}
+    expect run_command("compare old.pack new.pack") == CommandResult { stdout: same }
+  })
+}
+
+test "a pack that differs from the old writer's isn't saved" with scenarios {
+  Legacy.write.answer_next(Legacy.write([trip("A B", [0, 6])]))
+  with_tool(() => {
+    write_file("in.csv", csv_text([trip("A B", [0, 5])]))
+    write_file("out.pack", "earlier")
+    expect run_command("write in.csv out.pack") == CommandResult {
+      exit_code: 1,
+      stdout: "+ trip: weekday line 55, A 00:00, B 00:05\n- trip: weekday line 55, A 00:00, B 00:06\n",
+      stderr: "stoppack: the new pack differs from the old writer's, so it wasn't saved\n",
+    }
+
+    expect read_file("out.pack") == "earlier"
+  })
+}
+
+test "whatever fails, the pack is the earlier one or the new one" with scenarios {
+  with_tool(() => {
+    expect run_command("write-old in.csv out.pack") == CommandResult {}
+    check_all_or_nothing("write in.csv out.pack")
+  })
+}
+
+table Concurrent | arguments: Str {
+  write          | "write in.csv out.pack"
+  write_old      | "write-old in.csv out.pack"
+  departures     | "departures out.pack Kumpula"
+}
+
+test "two commands at once act as if one ran after the other" (
+  first: Concurrent,
+  second: Concurrent,
+) with scenarios {
+  with_tool(() => check_concurrent(first.arguments, second.arguments))
 }
