@@ -3,10 +3,19 @@ import ./timetable { Minute }
 
 pub data Series { first: Minute, count: Size, interval: Minute }
 
+// How many of the series' trips start at this minute.
+pub spec fn Series.trips_at(self, minute: Int) -> Int {
+  range_list(0, @count).count(repeat => @first + repeat * @interval == minute)
+}
+
 // Returns series that have each of the starts as often as it's given, and no other.
 //
 // It makes two greedy tries and keeps the better one, which may not be the fewest possible.
 pub fn cover(starts: [Minute]) -> List<Series> {
+  claim every minute: Minute {
+    result.sum(series => series.trips_at(minute)) == starts.count_of(minute)
+  }
+
   by_nearest = cover_by(starts, :nearest)
   by_longest = cover_by(starts, :longest)
   if by_longest.size < by_nearest.size { by_longest } else { by_nearest }
@@ -18,10 +27,26 @@ type Strategy =
   | longest  // The gap that reaches the most starts, which suits "at 05 and 20 past each hour".
 
 fn cover_by(starts: [Minute], strategy: Strategy) -> List<Series> {
+  claim every minute: Minute {
+    result.sum(series => series.trips_at(minute)) == starts.count_of(minute)
+  }
+
   var uncovered = Uncovered.of(starts), series = List<Series>()
   minutes = Set.of(starts).keys().sorted()
   for at, first in minutes {
+    invariant every minute: Minute {
+      series.sum(one => one.trips_at(minute)) + uncovered.count(minute) == starts.count_of(minute)
+    }
+
+    invariant every earlier in minutes[..at] { uncovered.count(earlier) == 0 }
+
     while uncovered.has(first) {
+      invariant every minute: Minute {
+        series.sum(one => one.trips_at(minute)) + uncovered.count(minute) == starts.count_of(minute)
+      }
+
+      invariant every earlier in minutes[..at] { uncovered.count(earlier) == 0 }
+
       interval = match strategy {
         :nearest => uncovered.interval_to_nearest(first, minutes[at + 1..])
         :longest => uncovered.interval_of_longest(first, minutes[at + 1..])
@@ -36,11 +61,13 @@ fn cover_by(starts: [Minute], strategy: Strategy) -> List<Series> {
 }
 
 // How many trips start at each minute, and aren't in a series yet.
-type Uncovered { counts: Map<Int, Int> }
+type Uncovered { counts: Map<Int, Size> }
 
 fn Uncovered.of(starts: [Minute]) -> Uncovered {
-  var counts = Map<Int, Int>()
-  for start in starts { counts.increment(start) }
+  claim every minute: Minute { result.count(minute) == starts.count_of(minute) }
+
+  var counts = Map<Int, Size>()
+  for start in starts { counts.get_or_insert(start, 0) += 1 }
   Uncovered { counts }
 }
 
@@ -50,8 +77,17 @@ fn Uncovered.has(self, minute: Int) -> Bool { @count(minute) > 0 }
 
 // A series ends at the first gap, so a poor choice of interval only costs bytes.
 fn Uncovered.take_series(edit self, first: Minute, interval: Minute) -> Series {
-  var count = 0, minute = Int(first)
+  claim every start: Int {
+    @count(start) + result.trips_at(start) == (old self).count(start)
+  }
+
+  var count: Size = 0, minute = Int(first)
   while @has(minute) {
+    invariant minute == first + count * interval
+    invariant every start: Int {
+      @count(start) + Series { first, count, interval }.trips_at(start) == (old self).count(start)
+    }
+
     @counts[minute] = @count(minute) - 1
     count += 1
     minute += interval

@@ -6,19 +6,34 @@ pub data Place { index: Size, offset: Size }
 // `places` says where each of the sequences that were given is in `wholes`.
 pub data Sharing<T> { wholes: List<List<T>>, places: List<Place> }
 
+pub spec fn is_at<T: Exact>(wholes: [List<T>], place: Place, part: [T]) -> Bool {
+  place.index < wholes.size
+    and place.offset + part.size <= wholes[place.index].size
+    and wholes[place.index][place.offset..place.offset + part.size] == part
+}
+
 // Keeps just the sequences that aren't part of a longer one, and each of those once.
 pub fn share<T: Key + Copy + Owned>(sequences: [List<T>]) -> Sharing<T> {
+  claim result.places.size == sequences.size
+  claim every at, sequence in sequences { is_at(result.wholes, result.places[at], sequence) }
+
   wanted = Set.of(sequences)
   sizes = Set.of(sequences.map(sequence => sequence.size))
   var wholes = List<List<T>>(), found = Map<List<T>, Place>()
 
   // The longest come first, so a sequence has been found by its turn if it's part of any other.
   for whole in wanted.keys().sorted_by(sequence => -sequence.size) {
+    invariant every known, place in found { is_at(wholes, place, known) }
+
     if found.has(whole) { continue }
     index = wholes.size
     wholes.push(whole)
     for size in sizes {
+      invariant every known, place in found { is_at(wholes, place, known) }
+
       for offset in 0..whole.size - size + 1 {
+        invariant every known, place in found { is_at(wholes, place, known) }
+
         part = whole[offset..offset + size]
         if wanted.has(part) and not found.has(part) { found[part] = Place { index, offset } }
       }
