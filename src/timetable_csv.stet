@@ -61,5 +61,7 @@ fn Draft.add(edit self, row: Row) {
 fn Draft.finish(take self) -> Trip {
   Draft { line_number, day, line, calls } = take self
   if calls.size < 2 { fail BadRow { line_number, problem: :one_stop } }
+
+  // allow(slow-guard): it runs once for each trip.
   Trip { day, line, calls }
 }
