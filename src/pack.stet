@@ -1,4 +1,6 @@
 // Factors trips into the parts that a pack can share. FORMAT.md says what each part means.
+part pack_lemmas
+
 import ./intervals { Series }
 import ./sharing { Place }
 import ./timetable { Minute, Trip }
@@ -21,31 +23,97 @@ pub data Pack {
   groups: List<Group>,
 }
 
+// How many times a reader finds this trip in the pack. This and `fits` are written from FORMAT.md,
+// and share nothing with the code that makes a pack.
+pub spec fn Pack.times_listed(self, trip: Trip) -> Int {
+  @groups.sum(group => group.times_listed(@patterns, @profiles, trip))
+}
+
+spec fn Group.times_listed(
+  self,
+  patterns: [List<PatternStop>],
+  profiles: [List<Minute>],
+  trip: Trip,
+) -> Int {
+  if not @fits(patterns, profiles, trip) { return 0 }
+  @series.sum(series => series.trips_at(trip.calls[0].minute))
+}
+
+// Whether the trip has the group's day, line, stops, boarding rules and running times.
+spec fn Group.fits(
+  self,
+  patterns: [List<PatternStop>],
+  profiles: [List<Minute>],
+  trip: Trip,
+) -> Bool {
+  calls = trip.calls
+  @is_within(patterns, profiles)
+    and trip.day == @day
+    and trip.line == @line
+    and calls.size == @stop_count
+    and every at in 0..calls.size {
+      calls[at].stop == patterns[@pattern.index][@pattern.offset + at].stop
+        and calls[at].can_board == patterns[@pattern.index][@pattern.offset + at].can_board
+    }
+    and every at in 0..calls.size - 1 {
+      calls[at + 1].minute == calls[at].minute + profiles[@profile.index][@profile.offset + at]
+    }
+}
+
+spec fn Group.is_within(self, patterns: [List<PatternStop>], profiles: [List<Minute>]) -> Bool {
+  @stop_count >= 2
+    and @pattern.index < patterns.size
+    and @pattern.offset + @stop_count <= patterns[@pattern.index].size
+    and @profile.index < profiles.size
+    and @profile.offset + @stop_count - 1 <= profiles[@profile.index].size
+}
+
 pub fn Pack.of(trips: [Trip]) -> Pack {
+  // Any trip at all is in the pack as often as it's in the timetable.
+  claim every trip: Trip { result.times_listed(trip) == trips.count_of(trip) }
+  claim every group in result.groups { group.is_within(result.patterns, result.profiles) }
+
   alike = starts_by_shape(trips).entry_list()
   patterns = sharing.share(alike.map(entry => entry.key.route))
   profiles = sharing.share(alike.map(entry => entry.key.legs))
 
   var groups = List<Group>()
   for at, entry in alike {
+    invariant every group in groups { group.is_within(patterns.wholes, profiles.wholes) }
+    invariant every trip: Trip {
+      groups.sum(group => group.times_listed(patterns.wholes, profiles.wholes, trip))
+        == alike[..at].sum(done => times_among(done.key, done.value, trip))
+    }
+
     shape = entry.key
-    groups.push(Group {
+    group = Group {
       day: shape.day,
       line: shape.line,
       stop_count: shape.route.size,
       pattern: patterns.places[at],
       profile: profiles.places[at],
       series: intervals.cover(entry.value),
-    })
+    }
+
+    prove every trip: Trip {
+      group.fits(patterns.wholes, profiles.wholes, trip) == shape.fits(trip)
+    } by {
+      group_fits_as_its_shape(group, patterns.wholes, profiles.wholes, shape, trip)
+    }
+
+    groups.push(group)
   }
 
   Pack { patterns: patterns.wholes, profiles: profiles.wholes, groups }
 }
 
 // All that there is to a trip, apart from when it starts.
-data Shape { day: Text, line: Text, route: List<PatternStop>, legs: List<Minute> }
+type Shape { day: Text, line: Text, route: List<PatternStop>, legs: List<Minute> }
+  claim @route.size >= 2 and @legs.size == @route.size - 1
 
 fn Shape.of(trip: Trip) -> Shape {
+  claim result.fits(trip)
+
   calls = trip.calls
   Shape {
     day: trip.day,
@@ -56,9 +124,26 @@ fn Shape.of(trip: Trip) -> Shape {
 }
 
 fn starts_by_shape(trips: [Trip]) -> Map<Shape, List<Minute>> {
+  claim every trip: Trip {
+    result.entry_list().sum(entry => times_among(entry.key, entry.value, trip))
+      == trips.count_of(trip)
+  }
+
   var starts = Map<Shape, List<Minute>>()
-  for trip in trips {
-    starts.get_or_insert(Shape.of(trip), []).push(trip.calls[0].minute)
+  for at, trip in trips {
+    invariant every other: Trip {
+      starts.entry_list().sum(entry => times_among(entry.key, entry.value, other))
+        == trips[..at].count_of(other)
+    }
+
+    shape = Shape.of(trip)
+    prove every other: Trip {
+      (other == trip) == (shape.fits(other) and other.calls[0].minute == trip.calls[0].minute)
+    } by {
+      shape_and_start_settle_trip(shape, trip, other)
+    }
+
+    starts.get_or_insert(shape, []).push(trip.calls[0].minute)
   }
 
   starts
