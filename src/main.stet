@@ -42,6 +42,16 @@ fn run(command: Command) -> Outcome {
 }
 
 fn write(source: Path, target: Path) -> Outcome {
+  // The bytes that are saved have been compared with the old writer's, and no difference was found.
+  claim before io.save(_, saved) {
+    any Legacy.write(_) returned reference {
+      last compare_written(reference, saved) returned found and found.differences.is_empty()
+    }
+  }
+
+  claim never uses files except [files.read, io.save]
+  claim if succeeds and result == :done { io.save returned _ }
+
   refuse_to_overwrite(source, target)
   (old_file, new_file) = both_files(read_timetable(source))
   compared = compare_written(old_file, new_file)
