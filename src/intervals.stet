@@ -84,6 +84,8 @@ fn Uncovered.take_series(edit self, first: Minute, interval: Minute) -> Series {
   var count: Size = 0, minute = Int(first)
   while @has(minute) {
     invariant minute == first + count * interval
+
+    // Each start that leaves the counts joins the series.
     invariant every start: Int {
       @count(start) + Series { first, count, interval }.trips_at(start) == (old self).count(start)
     }

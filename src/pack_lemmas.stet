@@ -23,20 +23,8 @@ proof fn shape_and_start_settle_trip(shape: Shape, trip: Trip, other: Trip) {
   claim (other == trip) == (shape.fits(other) and other.calls[0].minute == trip.calls[0].minute)
 
   if shape.fits(other) and other.calls[0].minute == trip.calls[0].minute {
-    prove every at in 0..trip.calls.size { other.calls[at] == trip.calls[at] } by {
-      minutes_agree(shape, trip, other, at)
-    }
-
-    prove other.calls == trip.calls
+    prove every at in 0..trip.calls.size { other.calls[at] == trip.calls[at] }
   }
-}
-
-proof fn minutes_agree(shape: Shape, trip: Trip, other: Trip, at: Int) {
-  require shape.fits(trip), shape.fits(other), other.calls[0].minute == trip.calls[0].minute
-  require 0 <= at < trip.calls.size
-  claim other.calls[at].minute == trip.calls[at].minute
-
-  if at > 0 { minutes_agree(shape, trip, other, at - 1) }
 }
 
 proof fn group_fits_as_its_shape(
@@ -50,12 +38,4 @@ proof fn group_fits_as_its_shape(
   require sharing.is_at(patterns, group.pattern, shape.route)
   require sharing.is_at(profiles, group.profile, shape.legs)
   claim group.fits(patterns, profiles, trip) == shape.fits(trip)
-
-  prove every at in 0..shape.route.size {
-    shape.route[at] == patterns[group.pattern.index][group.pattern.offset + at]
-  }
-
-  prove every at in 0..shape.legs.size {
-    shape.legs[at] == profiles[group.profile.index][group.profile.offset + at]
-  }
 }

@@ -29,11 +29,7 @@ pub fn share<T: Key + Copy + Owned>(sequences: [List<T>]) -> Sharing<T> {
     index = wholes.size
     wholes.push(whole)
     for size in sizes {
-      invariant every known, place in found { is_at(wholes, place, known) }
-
       for offset in 0..whole.size - size + 1 {
-        invariant every known, place in found { is_at(wholes, place, known) }
-
         part = whole[offset..offset + size]
         if wanted.has(part) and not found.has(part) { found[part] = Place { index, offset } }
       }
