@@ -16,3 +16,17 @@
 5. A new pack is saved only if the old reader finds the same departures at every stop in it as in
    the old writer's file. Otherwise the pack that was there is left alone.
 6. A new pack is never larger than the old writer's.
+
+## Other rules
+- Two trips that are alike in every way are two buses, so both are kept.
+- Nothing departs from a trip's last stop. Its minute and boarding rule are still kept and compared.
+- A departure with no boarding is listed, and marked.
+- A trip whose time goes from 23:58 to 00:03 is refused, since we don't guess which day is meant.
+  One that starts at 00:30 runs in the first hour of its own service day.
+- A trip is refused if it has only one stop, or if its rows name different days or lines.
+- A timetable with no trips is refused, so that a failed export can't empty the vehicles' pack.
+- Columns may be in any order, others are ignored, and the rows of different trips may be mixed.
+- Names can't be blank, and are compared byte for byte, with their case and spaces.
+- A stop's departures are listed by the day's name, and then by time.
+- If the trips have nothing in common, the new pack is the same size as the old writer's.
+- A pack replaces any file of that name, except the timetable that it's made from.
