@@ -63,9 +63,8 @@ fn write(source: Path, target: Path) -> Outcome {
 
   io.save(target, new_file)
   print_report(compared)
-  print(
-    "Wrote {new_file.size.with_commas()} bytes, where the old writer takes {old_file.size.with_commas()}."
-  )
+  (old_size, new_size) = (old_file.size.with_commas(), new_file.size.with_commas())
+  print("Wrote {new_size} bytes, where the old writer takes {old_size}.")
   :done
 }
 
