@@ -46,6 +46,19 @@ test "a series may run to the format's last minute" {
   expect_exact_and_no_larger([trip("A B", [0, 5]), trip("A B", [65_530, 65_535])])
 }
 
+test "trips with much in common read back when they end at the last minute" (
+  sketches: List<Sketch>,
+) {
+  trips = sketched_trips(sketches)
+  end = trips.flat_map(one => one.calls.map(call => call.minute)).max() else 0
+  expect_exact_and_no_larger(trips.map(one => {
+    Trip {
+      ..one,
+      calls: one.calls.map(call => Call { ..call, minute: call.minute + (65_535 - end) }),
+    }
+  }))
+}
+
 test "a single trip gets the same bytes as from the old writer" {
   trips = [trip("Töölö Kamppi! Ääninen Töölö", [1438, 1438, 1700, 1701])]
   expect encode(Pack.of(trips)) == Legacy.write(trips)

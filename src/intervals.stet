@@ -1,11 +1,22 @@
 // Finds regular intervals among the minutes when some trips start.
-import ./timetable { Minute }
+import ./timetable { Minute, last_minute }
 
 pub data Series { first: Minute, count: Size, interval: Minute }
 
 // How many of the series' trips start at this minute.
 pub spec fn Series.trips_at(self, minute: Int) -> Int {
   range_list(0, @count).count(repeat => @first + repeat * @interval == minute)
+}
+
+pub spec fn Series.last_start(self) -> Int { @first + (@count - 1) * @interval }
+
+// Whether the series has a trip, moves forward, and stops at one of these starts.
+pub spec fn Series.ends_among(self, starts: [Minute]) -> Bool {
+  @count >= 1 and @interval >= 1 and is_start(@last_start(), starts)
+}
+
+spec fn is_start(minute: Int, starts: [Minute]) -> Bool {
+  0 <= minute <= last_minute and starts.has(Minute(minute))
 }
 
 // Returns series that have each of the starts as often as it's given, and no other.
@@ -15,6 +26,8 @@ pub fn cover(starts: [Minute]) -> List<Series> {
   claim every minute: Minute {
     result.sum(series => series.trips_at(minute)) == starts.count_of(minute)
   }
+
+  claim every series in result { series.ends_among(starts) }
 
   by_nearest = cover_by(starts, :nearest)
   by_longest = cover_by(starts, :longest)
@@ -31,6 +44,8 @@ fn cover_by(starts: [Minute], strategy: Strategy) -> List<Series> {
     result.sum(series => series.trips_at(minute)) == starts.count_of(minute)
   }
 
+  claim every series in result { series.ends_among(starts) }
+
   var uncovered = Uncovered.of(starts), series = List<Series>()
   minutes = Set.of(starts).keys().sorted()
   for at, first in minutes {
@@ -39,6 +54,8 @@ fn cover_by(starts: [Minute], strategy: Strategy) -> List<Series> {
     }
 
     invariant every earlier in minutes[..at] { uncovered.count(earlier) == 0 }
+    invariant every one in series { one.ends_among(starts) }
+    invariant uncovered.is_among(starts)
 
     while uncovered.has(first) {
       invariant every minute: Minute {
@@ -46,14 +63,21 @@ fn cover_by(starts: [Minute], strategy: Strategy) -> List<Series> {
       }
 
       invariant every earlier in minutes[..at] { uncovered.count(earlier) == 0 }
+      invariant every one in series { one.ends_among(starts) }
+      invariant uncovered.is_among(starts)
 
       interval = match strategy {
         :nearest => uncovered.interval_to_nearest(first, minutes[at + 1..])
         :longest => uncovered.interval_of_longest(first, minutes[at + 1..])
       }
 
+      prove every later in minutes[at + 1..] { later > first }
+      prove (interval else 1) >= 1
+
       // With no later start left, any interval gives a series of one.
-      series.push(uncovered.take_series(first, interval else 1))
+      taken = uncovered.take_series(first, interval else 1)
+      prove taken.ends_among(starts)
+      series.push(taken)
     }
   }
 
@@ -63,8 +87,13 @@ fn cover_by(starts: [Minute], strategy: Strategy) -> List<Series> {
 // How many trips start at each minute, and aren't in a series yet.
 type Uncovered { counts: Map<Int, Size> }
 
+spec fn Uncovered.is_among(self, starts: [Minute]) -> Bool {
+  every minute, _ in @counts { is_start(minute, starts) }
+}
+
 fn Uncovered.of(starts: [Minute]) -> Uncovered {
   claim every minute: Minute { result.count(minute) == starts.count_of(minute) }
+  claim result.is_among(starts)
 
   var counts = Map<Int, Size>()
   for start in starts { counts.get_or_insert(start, 0) += 1 }
@@ -81,9 +110,15 @@ fn Uncovered.take_series(edit self, first: Minute, interval: Minute) -> Series {
     @count(start) + result.trips_at(start) == (old self).count(start)
   }
 
+  claim result.interval == interval
+  claim every minute, _ in @counts { (old @counts).has(minute) }
+  claim if (old self).has(first) { result.count >= 1 and (old self).has(result.last_start()) }
+
   var count: Size = 0, minute = Int(first)
   while @has(minute) {
     invariant minute == first + count * interval
+    invariant every known, _ in @counts { (old @counts).has(known) }
+    invariant if count == 0 { identical(self, old self) } else { (old self).has(minute - interval) }
 
     // Each start that leaves the counts joins the series.
     invariant every start: Int {
@@ -99,11 +134,15 @@ fn Uncovered.take_series(edit self, first: Minute, interval: Minute) -> Series {
 }
 
 fn Uncovered.interval_to_nearest(self, first: Minute, later: [Minute]) -> Minute? {
+  claim if result is some(interval) { later.has(first + interval) }
+
   second = try later.first_where(minute => @has(minute))
   second - first
 }
 
 fn Uncovered.interval_of_longest(self, first: Minute, later: [Minute]) -> Minute? {
+  claim if result is some(interval) { later.has(first + interval) }
+
   last = try later.last()
   var best: Minute? = none, best_count = 1
   for second in later {

@@ -3,7 +3,7 @@ part pack_lemmas
 
 import ./intervals { Series }
 import ./sharing { Place }
-import ./timetable { Minute, Trip }
+import ./timetable { Minute, Trip, last_minute }
 
 // Boarding belongs to the pattern, so routes that differ only in boarding never share one.
 pub data PatternStop { stop: Text, can_board: Bool }
@@ -68,10 +68,24 @@ spec fn Group.is_within(self, patterns: [List<PatternStop>], profiles: [List<Min
     and @profile.offset + @stop_count - 1 <= profiles[@profile.index].size
 }
 
+// Whether the pack keeps FORMAT.md's limits. `times_listed` can't see a series that breaks them,
+// since an empty one lists nothing, and a Trip has no minute past the last.
+pub spec fn Pack.keeps_limits(self) -> Bool {
+  every group in @groups { group.keeps_limits(@patterns, @profiles) }
+}
+
+spec fn Group.keeps_limits(self, patterns: [List<PatternStop>], profiles: [List<Minute>]) -> Bool {
+  if not @is_within(patterns, profiles) { return false }
+  legs = profiles[@profile.index][@profile.offset..@profile.offset + @stop_count - 1]
+  every series in @series {
+    series.count >= 1 and series.interval >= 1 and series.last_start() + legs.sum() <= last_minute
+  }
+}
+
 pub fn Pack.of(trips: [Trip]) -> Pack {
   // Any trip at all is in the pack as often as it's in the timetable.
   claim every trip: Trip { result.times_listed(trip) == trips.count_of(trip) }
-  claim every group in result.groups { group.is_within(result.patterns, result.profiles) }
+  claim result.keeps_limits()
 
   alike = starts_by_shape(trips).entry_list()
   patterns = sharing.share(alike.map(entry => entry.key.route))
@@ -79,7 +93,7 @@ pub fn Pack.of(trips: [Trip]) -> Pack {
 
   var groups = List<Group>()
   for at, entry in alike {
-    invariant every group in groups { group.is_within(patterns.wholes, profiles.wholes) }
+    invariant every group in groups { group.keeps_limits(patterns.wholes, profiles.wholes) }
     invariant every trip: Trip {
       groups.sum(group => group.times_listed(patterns.wholes, profiles.wholes, trip))
         == alike[..at].sum(done => times_among(done.key, done.value, trip))
@@ -129,6 +143,8 @@ fn starts_by_shape(trips: [Trip]) -> Map<Shape, List<Minute>> {
       == trips.count_of(trip)
   }
 
+  claim every shape, starts in result { shape.ends_in_time(starts) }
+
   var starts = Map<Shape, List<Minute>>()
   for at, trip in trips {
     invariant every other: Trip {
@@ -136,7 +152,10 @@ fn starts_by_shape(trips: [Trip]) -> Map<Shape, List<Minute>> {
         == trips[..at].count_of(other)
     }
 
+    invariant every shape, minutes in starts { shape.ends_in_time(minutes) }
+
     shape = Shape.of(trip)
+    proof legs_add_up(shape, trip, shape.legs.size)
     prove every other: Trip {
       (other == trip) == (shape.fits(other) and other.calls[0].minute == trip.calls[0].minute)
     } by {

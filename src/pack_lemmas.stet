@@ -18,6 +18,15 @@ spec fn times_among(shape: Shape, starts: [Minute], trip: Trip) -> Int {
   if shape.fits(trip) { starts.count_of(trip.calls[0].minute) } else { 0 }
 }
 
+spec fn Shape.ends_in_time(self, starts: [Minute]) -> Bool {
+  every start in starts { start + @legs.sum() <= last_minute }
+}
+
+proof fn legs_add_up(shape: Shape, trip: Trip, count: Int) {
+  require shape.fits(trip), 0 <= count <= shape.legs.size
+  claim trip.calls[0].minute + shape.legs[..count].sum() == trip.calls[count].minute
+}
+
 proof fn shape_and_start_settle_trip(shape: Shape, trip: Trip, other: Trip) {
   require shape.fits(trip)
   claim (other == trip) == (shape.fits(other) and other.calls[0].minute == trip.calls[0].minute)

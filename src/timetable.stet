@@ -3,6 +3,7 @@
 // Minutes count from the midnight that begins the service day, and go on past the next one. The
 // format gives them 16 bits.
 pub type Minute = u16
+pub const last_minute = 65_535
 
 // A trip's visit to a stop.
 pub data Call { stop: Text, minute: Minute, can_board: Bool }
