@@ -1,5 +1,5 @@
 import ./legacy { Legacy }
-import ./samples { Few, trip }
+import ./samples { Few, Sketch, have_same_items, sketched_trips, trip }
 import ./timetable { Trip }
 
 fn compare(old_trips: [Trip], new_trips: [Trip]) -> Comparison {
@@ -44,6 +44,23 @@ test "two trips that swap their ends are a difference, though the departures are
   overtaking = [trip("A B C", [0, 9, 10]), trip("A B C", [1, 5, 6])]
   in_order = [trip("A B C", [0, 5, 6]), trip("A B C", [1, 9, 10])]
   expect compare(overtaking, in_order).differences.size == 4
+}
+
+test "packs are the same just when their trips are" (
+  shared: List<Sketch>,
+  old_only: Sketch?,
+  new_only: Sketch?,
+) {
+  var old_trips = sketched_trips(shared), new_trips = old_trips.reversed()
+  if old_only is some(sketch) { old_trips += sketched_trips([sketch]) }
+  if new_only is some(sketch) { new_trips += sketched_trips([sketch]) }
+  expect compare(old_trips, new_trips).is_same() == have_same_items(old_trips, new_trips)
+}
+
+test "a departure that the reader loses is a difference, though the trips are the same" {
+  trips = [trip("A B", [0, 5])]
+  Reader.departures.answer_next([])
+  expect compare(trips, trips).differences == ["+ from A: weekday 00:00 line 55 to B"]
 }
 
 test "what's left over is each side's surplus" (olds: List<Few>, news: List<Few>, item: Few) {
