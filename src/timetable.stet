@@ -31,8 +31,29 @@ fn boarding_note(can_board: Bool) -> Str {
   if can_board { "" } else { " (no boarding)" }
 }
 
+// Whether the text is hours, a colon and two digits of minutes, which come to this minute.
+pub spec fn spells_minute(text: [u8], minute: Int) -> Bool {
+  colon = text.size - 3
+  if colon < 1 or text[colon] != ':' { return false }
+  (hours, minutes) = (text[..colon], text[colon + 1..])
+  are_digits(hours)
+    and are_digits(minutes)
+    and value_of_digits(minutes, 10) < 60
+    and minute == 60 * value_of_digits(hours, 10) + value_of_digits(minutes, 10)
+}
+
+spec fn are_digits(text: [u8]) -> Bool {
+  every byte in text { '0' <= byte <= '9' }
+}
+
 // Reads a time such as 7:05, 07:05 or 24:10.
 pub fn parse_time(text: Str) -> Minute? {
+  // The hours never start again at midnight, and every time that fits in a pack is accepted.
+  claim if result is some(minute) { spells_minute(text, minute) }
+  claim every minute: Minute {
+    if spells_minute(text, minute) { result == minute }
+  }
+
   (hour_digits, some(minute_digits)) = text.cut(':') else return none
   hours = try u16.of(try hour_digits.parse_digits(10))
   minutes = try minute_digits.parse_digits(10)
