@@ -1,11 +1,9 @@
 // Reads a timetable from CSV, which has a row for each stop of each trip.
+part timetable_csv_lemmas
+
 import csv
 import ./timetable { Call, Trip }
-
-type Name = Text where not it.is_blank(), "can't be blank"
-
-data Row { trip: Name, day: Name, line: Name, stop: Name, time: Text, boarding: Text }
-Row is csv.Csv
+import ./timetable_rows { Cells, cells_of, describes, rows_of, rows_with, spell_trip, trip_ids }
 
 pub table Problem | message: LogLine {
   bad_time        | "the time isn't HH:MM, from 00:00 to 1092:15"
@@ -27,18 +25,88 @@ type Draft { line_number: Int, day: Text, line: Text, calls: List<Call> = [] }
 
 // A trip's rows are in the order of its stops, but other trips' rows may come between them.
 pub fn parse(text: Str) -> List<Trip> {
-  var reader = csv.named_reader(text, ','), drafts = Map<Text, Draft>()
-  while reader.next() {
-    row = reader.decode<Row>()
-    line_number = reader.line
-    edit draft =
-      drafts.get_or_insert_by(row.trip, () => Draft { line_number, day: row.day, line: row.line })
-    draft.add(row) catch problem { fail BadRow { line_number, problem } }
-  }
+  claim if succeeds { describes(text, result) }
 
+  drafts = read_drafts(text)
   var trips = List<Trip>()
   for _, draft in take drafts { trips.push(draft.finish()) }
   trips
+}
+
+fn read_drafts(text: Str) -> Map<Text, Draft> {
+  claim if succeeds { are_drafts_of(result, rows_of(text)) }
+
+  var reader = csv.named_reader(text, ','), drafts = Map<Text, Draft>()
+  spec header = as_bytes(reader.names)
+  proof csv.table_splits_at_first_record(reader.names, csv.without_bom(text, true), ',')
+  spec var done = List<Cells>()
+  while reader.next() {
+    invariant as_bytes(reader.names) == header,
+      reader.separator_byte() == ',',
+      not reader.is_exact()
+    invariant rows_of(text) == done + rows_left(header, reader.remaining())
+    invariant are_drafts_of(drafts, done)
+
+    row = Row.of(reader)
+    add_row(edit drafts, row, reader.line, proof_only(done))
+    spec done += [row.cells()]
+  }
+
+  drafts
+}
+
+fn add_row(
+  edit drafts: Map<Text, Draft>,
+  row: Row,
+  line_number: Int,
+  earlier: ProofOnly<List<Cells>>,
+) {
+  proved require are_drafts_of(drafts, earlier)
+  claim if succeeds { are_drafts_of(drafts, earlier + [row.cells()]) }
+
+  edit draft =
+    drafts.get_or_insert_by(row.trip, () => Draft { line_number, day: row.day, line: row.line })
+  draft.add(row) catch problem { fail BadRow { line_number, problem } }
+}
+
+type Row { trip: Str, day: Str, line: Str, stop: Str, time: Str, boarding: Str }
+
+// A proof can't see which cell `reader.decode` puts in which field, so we take them by name.
+fn Row.of(reader: csv.Reader) -> Row {
+  claim if succeeds {
+    result.cells() == cells_of(as_bytes(reader.names), as_bytes(reader.row))
+  }
+
+  Row {
+    trip: name_in(reader, "trip"),
+    day: name_in(reader, "day"),
+    line: name_in(reader, "line"),
+    stop: name_in(reader, "stop"),
+    time: cell_in(reader, "time"),
+    boarding: cell_in(reader, "boarding"),
+  }
+}
+
+fn name_in(reader: csv.Reader, column: Literal) -> Str {
+  name = cell_in(reader, column)
+  if name.is_blank() {
+    fail csv.RecordError { column, line: reader.line, message: "can't be blank" }
+  }
+
+  name
+}
+
+fn cell_in(reader: csv.Reader, column: Literal) -> Str {
+  claim if succeeds {
+    result.bytes == timetable_rows.cell(as_bytes(reader.names), as_bytes(reader.row), column)
+  }
+
+  reader.get(column) else fail csv.RecordError {
+    column,
+    line: reader.line,
+    message: "there's no column with this name",
+    hint: "the header has '{reader.names.join("', '")}'",
+  }
 }
 
 // There's no default, since a blank cell mustn't permit boarding.
@@ -49,6 +117,13 @@ table parse_boarding(text: Str) -> Bool? {
 }
 
 fn Draft.add(edit self, row: Row) {
+  claim @day == old @day and @line == old @line
+  claim if succeeds {
+    @calls.last() is some(call)
+      and @calls == old @calls + [call]
+      and row.cells().spells(@day, @line, call)
+  }
+
   minute = timetable.parse_time(row.time) else fail Problem.bad_time
   can_board = parse_boarding(row.boarding) else fail Problem.bad_boarding
   if row.day != @day { fail Problem.day_changes }

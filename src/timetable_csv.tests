@@ -1,4 +1,5 @@
-import ./samples { Sketch, csv_header, csv_text, sketched_trips, trip }
+import random
+import ./samples { Sketch, have_same_items, csv_header, csv_text, sketched_trips, trip }
 
 test "a timetable reads back from its rows" (sketches: List<Sketch>) {
   trips = sketched_trips(sketches)
@@ -14,6 +15,43 @@ test "columns are found by name, and the rows of trips may be mixed" {
     C,00:30,yes,,55,weekday,early
     """
   expect parse(text) == [trip("A B,1!", [1438, 1443]), trip("A C", [30, 30])]
+}
+
+type Name = Text where not it.is_blank()
+
+// Claims say nothing about a file that's refused, so this shows that a valid one isn't.
+test "a file is accepted with any names, however its rows are mixed" (
+  sketches: List<Sketch>,
+  name: Name,
+  seed: u64,
+) {
+  trips = sketched_trips(sketches).map(one => {
+    calls = one.calls.map(call => Call { ..call, stop: name + call.stop })
+    Trip { day: name + one.day, line: name + one.line, calls }
+  })
+
+  var turns = List<Int>(), rng = random.new(seed)
+  for id, one in trips { turns.grow_by(one.calls.size, id) }
+  rng.shuffle(edit turns)
+
+  var out = csv.Writer.for_programs(','), written = List.filled(trips.size, 0)
+  out.write_row(["boarding", "time", "stop", "line", "day", "trip"])
+  for id in turns {
+    one = trips[id]
+    call = one.calls[written[id]]
+    written[id] += 1
+    boarding = if call.can_board { "yes" } else { "no" }
+    out.write_row([
+      boarding,
+      timetable.time_text(call.minute),
+      call.stop,
+      one.line,
+      one.day,
+      "{id}",
+    ])
+  }
+
+  expect have_same_items(parse("\u{feff}{out.take_text()}"), trips)
 }
 
 test "a bad row is refused with its line" {
@@ -35,4 +73,25 @@ test "a blank name or a missing column is refused" {
     column: "boarding",
     ..,
   }
+}
+
+test "each name has to be filled in" {
+  (row, column) = each(
+    (",sat,55,A,7:00,yes", "trip"),
+    ("1,,55,A,7:00,yes", "day"),
+    ("1,sat,,A,7:00,yes", "line"),
+    ("1,sat,55,,7:00,yes", "stop"),
+  )
+  expect parse("{csv_header}{row}") fails csv.RecordError(e)
+    and "{e}" == "{column}: can't be blank, on line 2"
+}
+
+test "a missing column's message shows the header" {
+  expect parse("trip,Day\n1,sat\n") fails csv.RecordError(e)
+    and "{e}" == "day: there's no column with this name (the header has 'trip', 'Day'), on line 2"
+}
+
+test "a file that was cut short in its last row is refused" {
+  text = "{csv_header}1,sat,55,A,7:00,yes\n1,sat,55,B,7:05,yes\n1,sat,55,C,7:10,yes"
+  expect parse(text.first_bytes(text.size - each(1..19))) fails _
 }
