@@ -1,39 +1,51 @@
 // Writes a pack's bytes, as FORMAT.md lays them out.
 import crc
 import leb128
-import ./pack { Group, Pack }
+import ./intervals { Series }
+import ./layout
+import ./pack { Group, Pack, PatternStop }
+import ./sharing { Place }
+import ./timetable { Minute }
 
 const header = "BSTP\x01"
 
 pub fn encode(pack: Pack) -> List<u8> {
+  claim any names: layout.Names { names.cover(pack) and result == layout.file(pack, names) }
+
+  days = NameTable.of(pack.groups.map(group => group.day))
+  lines = NameTable.of(pack.groups.map(group => group.line))
+  stops = NameTable.of(pack.patterns.flat_map(pattern => pattern.map(entry => entry.stop)))
+  spec names = layout.Names { days: days.names, lines: lines.names, stops: stops.names }
+  prove names.cover(pack)
+
   var out = Encoder { bytes: header.bytes }
-  days = out.names(pack.groups.map(group => group.day))
-  lines = out.names(pack.groups.map(group => group.line))
-  stops = out.names(pack.patterns.flat_map(pattern => pattern.map(entry => entry.stop)))
-
-  out.number(pack.patterns.size)
-  for pattern in pack.patterns {
-    out.number(pattern.size)
-    for entry in pattern {
-      out.number(2 * stops.index_of(entry.stop) + if entry.can_board { 0 } else { 1 })
-    }
-  }
-
-  out.number(pack.profiles.size)
-  for profile in pack.profiles {
-    out.number(profile.size)
-    for leg in profile { out.number(leg) }
-  }
-
-  out.number(pack.groups.size)
-  for group in pack.groups { out.group(group, days, lines) }
+  out.names(days)
+  out.names(lines)
+  out.names(stops)
+  out.patterns(pack.patterns, stops)
+  out.profiles(pack.profiles)
+  out.groups(pack.groups, days, lines)
+  prove out.bytes == header.bytes + layout.body(pack, names)
 
   checksum = crc.crc32(0, out.bytes)
   out.bytes.put_le32(checksum)
+  prove out.bytes == layout.file(pack, names)
   out.bytes
 }
 
-type NameTable { indexes: Map<Text, Int> }
+// Has each name once.
+type NameTable { names: List<Text>, indexes: Map<Text, Int> }
+  claim layout.is_in_order(@names)
+  claim every name, index in @indexes { index == layout.index_of(@names, name) }
+
+fn NameTable.of(used: [Text]) -> NameTable {
+  claim every name in used { result.names.has(name) }
+
+  names = Set.of(used).keys().sorted()
+  var indexes = Map<Text, Int>()
+  for index, name in names { indexes[name] = index }
+  NameTable { names, indexes }
+}
 
 fn NameTable.index_of(self, name: Str) -> Int {
   @indexes.get(name) else panic("the table was made from the pack's names")
@@ -43,33 +55,111 @@ type Encoder { bytes: List<u8> }
 
 fn Encoder.number(edit self, number: Int) { leb128.put(edit @bytes, u64(number)) }
 
-// Writes each name once.
-fn Encoder.names(edit self, names: [Text]) -> NameTable {
-  in_order = Set.of(names).keys().sorted()
-  var indexes = Map<Text, Int>()
-  @number(in_order.size)
-  for index, name in in_order {
-    indexes[name] = index
+fn Encoder.names(edit self, table: NameTable) {
+  claim @bytes == old @bytes + layout.list(table.names, layout.name)
+
+  @number(table.names.size)
+  spec start = @bytes
+  for at, name in table.names {
+    invariant @bytes == start + table.names[..at].flat_map(layout.name)
+
     @number(name.size)
     @bytes.extend(name)
   }
+}
 
-  NameTable { indexes }
+fn Encoder.patterns(edit self, patterns: [List<PatternStop>], stops: NameTable) {
+  claim @bytes
+    == old @bytes + layout.list(patterns, pattern => layout.pattern(pattern, stops.names))
+
+  @number(patterns.size)
+  spec start = @bytes
+  for at, pattern in patterns {
+    invariant @bytes == start + patterns[..at].flat_map(done => layout.pattern(done, stops.names))
+
+    @pattern(pattern, stops)
+  }
+}
+
+fn Encoder.pattern(edit self, pattern: [PatternStop], stops: NameTable) {
+  claim @bytes == old @bytes + layout.pattern(pattern, stops.names)
+
+  @number(pattern.size)
+  spec start = @bytes
+  for at, entry in pattern {
+    invariant @bytes
+      == start + pattern[..at].flat_map(done => layout.pattern_stop(done, stops.names))
+
+    @number(2 * stops.index_of(entry.stop) + if entry.can_board { 0 } else { 1 })
+  }
+}
+
+fn Encoder.profiles(edit self, profiles: [List<Minute>]) {
+  claim @bytes == old @bytes + layout.list(profiles, profile => layout.profile(profile))
+
+  @number(profiles.size)
+  spec start = @bytes
+  for at, profile in profiles {
+    invariant @bytes == start + profiles[..at].flat_map(done => layout.profile(done))
+
+    @profile(profile)
+  }
+}
+
+fn Encoder.profile(edit self, profile: [Minute]) {
+  claim @bytes == old @bytes + layout.profile(profile)
+
+  @number(profile.size)
+  spec start = @bytes
+  for at, leg in profile {
+    invariant @bytes == start + profile[..at].flat_map(done => leb128.encoding(done))
+
+    @number(leg)
+  }
+}
+
+fn Encoder.groups(edit self, groups: [Group], days: NameTable, lines: NameTable) {
+  claim @bytes
+    == old @bytes + layout.list(groups, group => layout.group(group, days.names, lines.names))
+
+  @number(groups.size)
+  spec start = @bytes
+  for at, group in groups {
+    invariant @bytes
+      == start + groups[..at].flat_map(done => layout.group(done, days.names, lines.names))
+
+    @group(group, days, lines)
+  }
 }
 
 fn Encoder.group(edit self, group: Group, days: NameTable, lines: NameTable) {
+  claim @bytes == old @bytes + layout.group(group, days.names, lines.names)
+
   @number(days.index_of(group.day))
   @number(lines.index_of(group.line))
   @number(group.stop_count)
-  for place in [group.pattern, group.profile] {
-    @number(place.index)
-    @number(place.offset)
-  }
-
+  @place(group.pattern)
+  @place(group.profile)
   @number(group.series.size)
-  for series in group.series {
-    @number(series.first)
-    @number(series.count)
-    if series.count > 1 { @number(series.interval) }
+  spec start = @bytes
+  for at, series in group.series {
+    invariant @bytes == start + group.series[..at].flat_map(layout.series)
+
+    @series(series)
   }
+}
+
+fn Encoder.place(edit self, place: Place) {
+  claim @bytes == old @bytes + layout.place(place)
+
+  @number(place.index)
+  @number(place.offset)
+}
+
+fn Encoder.series(edit self, series: Series) {
+  claim @bytes == old @bytes + layout.series(series)
+
+  @number(series.first)
+  @number(series.count)
+  if series.count > 1 { @number(series.interval) }
 }

@@ -63,3 +63,22 @@ test "a single trip gets the same bytes as from the old writer" {
   trips = [trip("Töölö Kamppi! Ääninen Töölö", [1438, 1438, 1700, 1701])]
   expect encode(Pack.of(trips)) == Legacy.write(trips)
 }
+
+test "a pack that shares everything, worked by hand from FORMAT.md" {
+  trips = [
+    trip("A B! C", [1430, 1432, 1437], "d", "7"),
+    trip("A B! C", [1450, 1452, 1457], "d", "7"),
+    trip("B! C", [60, 65], "d", "7"),
+  ]
+  parts: List<List<u8>> = [
+    ['B', 'S', 'T', 'P', 1],
+    [1, 1, 'd', 1, 1, '7', 3, 1, 'A', 1, 'B', 1, 'C'],
+    [1, 3, 0, 3, 4],  // the pattern
+    [1, 2, 2, 5],     // the profile
+    [2],
+    [0, 0, 3, 0, 0, 0, 0, 1, 0x96, 0x0b, 2, 20],  // the whole route, at 23:50 and 24:10
+    [0, 0, 2, 0, 1, 0, 1, 1, 60, 1],              // from B on, at 01:00
+    [0xec, 0xf0, 0x0b, 0x66],                     // the checksum, from zlib
+  ]
+  expect encode(Pack.of(trips)) == parts.flat_map(part => part)
+}
