@@ -2,7 +2,9 @@
 import crc
 import leb128
 import ./intervals { Series }
+import ./format
 import ./layout
+import ./round_trip
 import ./pack { Group, Pack, PatternStop }
 import ./sharing { Place }
 import ./timetable { Minute }
@@ -11,6 +13,8 @@ const header = "BSTP\x01"
 
 pub fn encode(pack: Pack) -> List<u8> {
   claim any names: layout.Names { names.cover(pack) and result == layout.file(pack, names) }
+
+  claim if pack.keeps_limits() { format.read(result) == pack }
 
   days = NameTable.of(pack.groups.map(group => group.day))
   lines = NameTable.of(pack.groups.map(group => group.line))
@@ -30,6 +34,7 @@ pub fn encode(pack: Pack) -> List<u8> {
   checksum = crc.crc32(0, out.bytes)
   out.bytes.put_le32(checksum)
   prove out.bytes == layout.file(pack, names)
+  proof if pack.keeps_limits() { round_trip.file_reads_back(pack, names) }
   out.bytes
 }
 

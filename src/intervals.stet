@@ -10,9 +10,13 @@ pub spec fn Series.trips_at(self, minute: Int) -> Int {
 
 pub spec fn Series.last_start(self) -> Int { @first + (@count - 1) * @interval }
 
-// Whether the series has a trip, moves forward, and stops at one of these starts.
+// It has a trip, and moves forward. A single trip's interval isn't stored, and is always 1.
+pub spec fn Series.is_valid(self) -> Bool {
+  if @count == 1 { @interval == 1 } else { @count > 1 and @interval >= 1 }
+}
+
 pub spec fn Series.ends_among(self, starts: [Minute]) -> Bool {
-  @count >= 1 and @interval >= 1 and is_start(@last_start(), starts)
+  @is_valid() and is_start(@last_start(), starts)
 }
 
 spec fn is_start(minute: Int, starts: [Minute]) -> Bool {
@@ -113,6 +117,7 @@ fn Uncovered.take_series(edit self, first: Minute, interval: Minute) -> Series {
   claim result.interval == interval
   claim every minute, _ in @counts { (old @counts).has(minute) }
   claim if (old self).has(first) { result.count >= 1 and (old self).has(result.last_start()) }
+  claim if interval > 0 and (old self).has(first + interval) { result.count != 1 }
 
   var count: Size = 0, minute = Int(first)
   while @has(minute) {
@@ -134,14 +139,14 @@ fn Uncovered.take_series(edit self, first: Minute, interval: Minute) -> Series {
 }
 
 fn Uncovered.interval_to_nearest(self, first: Minute, later: [Minute]) -> Minute? {
-  claim if result is some(interval) { later.has(first + interval) }
+  claim if result is some(interval) { later.has(first + interval) and @has(first + interval) }
 
   second = try later.first_where(minute => @has(minute))
   second - first
 }
 
 fn Uncovered.interval_of_longest(self, first: Minute, later: [Minute]) -> Minute? {
-  claim if result is some(interval) { later.has(first + interval) }
+  claim if result is some(interval) { later.has(first + interval) and @has(first + interval) }
 
   last = try later.last()
   var best: Minute? = none, best_count = 1

@@ -1,4 +1,5 @@
-// The bytes that stand for each part of a pack, for claims alone.
+// The bytes that stand for each part of a pack, for claims alone. round_trip.stet proves that they
+// read back.
 import crc
 import leb128
 import ./intervals { Series }

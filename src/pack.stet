@@ -78,7 +78,7 @@ spec fn Group.keeps_limits(self, patterns: [List<PatternStop>], profiles: [List<
   if not @is_within(patterns, profiles) { return false }
   legs = profiles[@profile.index][@profile.offset..@profile.offset + @stop_count - 1]
   every series in @series {
-    series.count >= 1 and series.interval >= 1 and series.last_start() + legs.sum() <= last_minute
+    series.is_valid() and series.last_start() + legs.sum() <= last_minute
   }
 }
 
