@@ -29,4 +29,6 @@
 - Names can't be blank, and are compared byte for byte, with their case and spaces.
 - A stop's departures are listed by the day's name, and then by time.
 - If the trips have nothing in common, the new pack is the same size as the old writer's.
+- If sharing would make a pack larger, `write` saves the old writer's bytes. The only known case
+  needs a trip with over two million stops.
 - A pack replaces any file of that name, except the timetable that it's made from.

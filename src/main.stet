@@ -68,8 +68,15 @@ fn write(source: Path, target: Path) -> Outcome {
   :done
 }
 
+// Returns the old writer's file, and the one that replaces it.
 fn both_files(trips: [Trip]) -> (List<u8>, List<u8>) {
-  (Legacy.write(trips), encoding.encode(Pack.of(trips)))
+  claim result.1.size <= result.0.size
+
+  (old_file, factored) = (Legacy.write(trips), encoding.encode(Pack.of(trips)))
+
+  // An offset far into a long profile can take more bytes than sharing that profile saves.
+  if factored.size > old_file.size { return (old_file, old_file) }
+  (old_file, factored)
 }
 
 fn compare_written(old_file: [u8], new_file: [u8]) -> Comparison {
