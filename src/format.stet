@@ -6,7 +6,16 @@ import leb128
 import ./intervals { Series }
 import ./pack { Group, Pack, PatternStop }
 import ./sharing { Place }
-import ./timetable { Minute, last_minute }
+import ./timetable { Minute, Trip, last_minute }
+
+// Whether the file is a valid pack that has each of these trips as often as it's given, and no
+// other.
+pub spec fn lists_exactly(file: [u8], trips: [Trip]) -> Bool {
+  opaque
+
+  pack = read(file) else return false
+  pack.keeps_limits() and every trip: Trip { pack.times_listed(trip) == trips.count_of(trip) }
+}
 
 pub spec fn read(file: [u8]) -> Pack? {
   end = file.size - 4

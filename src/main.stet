@@ -1,13 +1,17 @@
+part main_rules
+
 import cli
 import io
 import printf
 import system
 import ./comparison { Comparison }
 import ./encoding
+import ./format
 import ./legacy { Legacy, Reader }
 import ./pack { Pack }
 import ./timetable { Trip }
 import ./timetable_csv
+import ./timetable_rows
 
 // Writes timetable packs for vehicle computers, and reads them as a vehicle does.
 type Command =
@@ -24,7 +28,45 @@ table Outcome  | exit_code: u8 {
   failed       | 2
 }
 
+// The old writer is given all of the trips in the timetable that the command line names.
+claim before Legacy.write(trips) {
+  any cli.read<Command>(_, _, _, _, _) returned command {
+    command is :write(source, _) | :write_old(source, _) and are_trips_of(trips, source.path())
+  }
+}
+
+// Nothing is saved but the file that `write` or `write-old` names.
+claim before io.save(path, _) {
+  any cli.read<Command>(_, _, _, _, _) returned command {
+    command is :write(source, target) | :write_old(source, target)
+      and is_target(path, source.path(), target.path())
+  }
+}
+
+// `write-old` saves the old writer's bytes. Any other pack has exactly the same trips, and the old
+// reader has found no difference between the two.
+claim before io.save(_, saved) {
+  if is_write_old() { is_old_pack(saved) } else { is_new_pack(saved) }
+}
+
+claim before io.save(_, saved) { is_write_old() or was_checked(saved) }
+
+// A pack is synced as it's saved, and there's no other way to change a file.
+claim before io.save(_, _, is_durable) { is_durable }
+claim never uses files except [files.read, io.save]
+
 fn main() -> u8 {
+  // A script can rely on the exit code 0.
+  claim if result == 0 {
+    any cli.read<Command>(_, _, _, _, _) returned command {
+      match command {
+        :write(_, _) | :write_old(_, _) => io.save returned _
+        :compare(old_pack, new_pack) => were_compared(old_pack, new_pack)
+        :departures(_, _) => true
+      }
+    }
+  }
+
   command = cli.read<Command>("stoppack") catch e { return cli.report(e) }
   outcome = run(command) catch e { return io.report(Outcome.failed.exit_code, "stoppack: {e}") }
   outcome.exit_code
@@ -42,14 +84,6 @@ fn run(command: Command) -> Outcome {
 }
 
 fn write(source: Path, target: Path) -> Outcome {
-  // The bytes that are saved have been compared with the old writer's, and no difference was found.
-  claim before io.save(_, saved) {
-    any Legacy.write(_) returned reference {
-      last compare_written(reference, saved) returned found and found.differences.is_empty()
-    }
-  }
-
-  claim never uses files except [files.read, io.save]
   claim if succeeds and result == :done { io.save returned _ }
 
   refuse_to_overwrite(source, target)
@@ -72,14 +106,22 @@ fn write(source: Path, target: Path) -> Outcome {
 fn both_files(trips: [Trip]) -> (List<u8>, List<u8>) {
   claim result.1.size <= result.0.size
 
-  (old_file, factored) = (Legacy.write(trips), encoding.encode(Pack.of(trips)))
+  (old_file, factored) = (Legacy.write(trips), factored_file(trips))
 
   // An offset far into a long profile can take more bytes than sharing that profile saves.
   if factored.size > old_file.size { return (old_file, old_file) }
   (old_file, factored)
 }
 
+fn factored_file(trips: [Trip]) -> List<u8> {
+  claim format.lists_exactly(result, trips)
+
+  encoding.encode(Pack.of(trips))
+}
+
 fn compare_written(old_file: [u8], new_file: [u8]) -> Comparison {
+  claim if result.is_same() { read_alike(old_file, new_file) }
+
   Comparison.of(Reader.open(old_file), Reader.open(new_file)) catch e {
     panic("the old reader refused a pack that was just made: {e.message}")
   }

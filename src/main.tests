@@ -1,6 +1,7 @@
 // These tests run the real main on a simulated machine, with the real Go code.
 import server/scenarios {
-  CommandResult, check_all_or_nothing, check_concurrent, read_file, run_command, write_file,
+  CommandResult, check_all_or_nothing, check_concurrent, read_file, read_file_bytes, run_command,
+  write_file,
 }
 import ./samples { csv_header, csv_text, trip }
 
@@ -48,6 +49,15 @@ test "a bad timetable leaves the pack that was there" with scenarios {
     expect run_command("{each("write", "write-old")} bad.csv out.pack")
       == refusal("bad.csv", "{reason}")
     expect read_file("out.pack") == "earlier"
+  })
+}
+
+test "a wrong command line exits with 2, and saves nothing" with scenarios {
+  arguments = each("write in.csv", "write in.csv out.pack extra", "pack in.csv out.pack")
+  with_tool(() => {
+    expect run_command("{arguments}").exit_code == 2
+    expect read_file_bytes("out.pack") is none
+    expect read_file("in.csv") == line55
   })
 }
 

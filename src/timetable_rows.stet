@@ -13,6 +13,8 @@ pub spec data Cells {
 
 // There's one trip for each id in the file, and it has just the rows with that id, in their order.
 pub spec fn describes(text: [u8], trips: [Trip]) -> Bool {
+  opaque
+
   rows = rows_of(text)
   ids = trip_ids(rows)
   trips.size == ids.size and every at, trip in trips {

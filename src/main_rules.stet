@@ -1,0 +1,58 @@
+// The terms of main's claims. Each is about the calls that this run has made so far.
+part of main
+
+// The path is the target's, which was found not to be the timetable itself.
+spec fn is_target(path: Path, source: Path, target: Path) -> Bool {
+  path == target
+    and any io.is_same_file(first, second) returned false { first == source and second == path }
+}
+
+spec fn is_write_old() -> Bool {
+  any cli.read<Command>(_, _, _, _, _) returned command { command is :write_old(_, _) }
+}
+
+spec fn is_old_pack(file: [u8]) -> Bool {
+  any Legacy.write(_) returned written { file == written }
+}
+
+// The file lists exactly the trips that the old writer was given, unless the old writer's is
+// smaller and takes its place.
+spec fn is_new_pack(file: [u8]) -> Bool {
+  any Legacy.write(trips) returned reference {
+    any factored_file(_) returned factored {
+      format.lists_exactly(factored, trips)
+        and file == if factored.size <= reference.size { factored } else { reference }
+    }
+  }
+}
+
+// The claim on `compare_written` says what that comparison shows.
+spec fn was_checked(file: [u8]) -> Bool {
+  any Legacy.write(_) returned reference {
+    last compare_written(reference, file) returned found and found.is_same()
+  }
+}
+
+// These are all of the trips that were in the file, which had at least one.
+spec fn are_trips_of(trips: [Trip], source: Path) -> Bool {
+  any io.read_text(path, _) returned text {
+    path == source and timetable_rows.describes(text, trips) and trips.size > 0
+  }
+}
+
+spec fn were_compared(old_pack: cli.File, new_pack: cli.File) -> Bool {
+  any io.read(old_path, _) returned old_file {
+    any io.read(new_path, _) returned new_file {
+      old_path == old_pack.path() and new_path == new_pack.path() and read_alike(old_file, new_file)
+    }
+  }
+}
+
+// The old reader opened both files, and found the same trips and departures in them.
+spec fn read_alike(old_file: [u8], new_file: [u8]) -> Bool {
+  any Reader.open(first) returned old_pack {
+    any Reader.open(second) returned new_pack {
+      first == old_file and second == new_file and comparison.were_read_alike(old_pack, new_pack)
+    }
+  }
+}
