@@ -1,12 +1,20 @@
 // These tests give our bytes to the real Go reader.
 import ./legacy { Legacy, Reader }
-import ./samples { Sketch, have_same_items, sketched_trips, trip }
+import ./samples { Sketch, departures_from, have_same_items, sketched_trips, trip }
 import ./timetable { Call, Minute, Trip }
 
 fn expect_exact_and_no_larger(trips: [Trip]) {
   file = encode(Pack.of(trips))
-  expect have_same_items(Reader.open(file).trips(), trips)
+  reader = Reader.open(file)
+  expect have_same_items(reader.trips(), trips)
   expect file.size <= Legacy.write(trips).size
+
+  // The comparison can't see a slip that the reader makes in both packs.
+  stops = Set.of(trips.flat_map(one => one.calls.map(call => call.stop))).keys().sorted()
+  expect reader.stops() == stops
+  for stop in stops {
+    expect have_same_items(reader.departures(stop), departures_from(stop, trips))
+  }
 }
 
 test "trips with much in common read back" (sketches: List<Sketch>) {

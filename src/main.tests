@@ -3,7 +3,7 @@ import server/scenarios {
   CommandResult, check_all_or_nothing, check_concurrent, read_file, read_file_bytes, run_command,
   write_file,
 }
-import ./samples { csv_header, csv_text, trip }
+import ./samples { Sketch, csv_header, csv_text, departures_from, sketched_trips, trip }
 
 const line55: Str = embed "../examples/line55.csv"
 
@@ -93,6 +93,43 @@ test "write saves a smaller pack with the same departures" with scenarios {
     expect run_command("departures new.pack Kumpula") == CommandResult { stdout: from_kumpula }
     expect run_command("write-old in.csv old.pack") == CommandResult {}
     expect run_command("compare old.pack new.pack") == CommandResult { stdout: same }
+  })
+}
+
+test "a stop's departures are the timetable's, by day and then by time" (
+  first: Sketch,
+  others: List<Sketch>,
+) with scenarios {
+  trips = sketched_trips([first] + others)
+  stop = trips[0].calls[0].stop
+  expected = departures_from(stop, trips)
+    .sorted_by(one => (one.day[..], one.minute, one.line[..], one.destination[..], one.can_board))
+  with_tool(() => {
+    write_file("in.csv", csv_text(trips))
+    expect run_command("write in.csv out.pack").exit_code == 0
+    expect run_command("departures out.pack {stop}")
+      == CommandResult { stdout: expected.map(one => "{one.description()}\n").join("") }
+  })
+}
+
+test "names that differ in case or spaces are different stops" with scenarios {
+  with_tool(() => {
+    write_file(
+      "in.csv",
+      "{csv_header}1,sat,7,A,7:00,yes\n1,sat,7,a,7:01,yes\n1,sat,7,A ,7:02,yes\n",
+    )
+    expect run_command("write in.csv out.pack").stdout.contains("2 departures at 3 stops")
+    expect run_command("departures out.pack A")
+      == CommandResult { stdout: "sat 07:00 line 7 to A \n" }
+  })
+}
+
+test "a name can't control the terminal, or add a line" with scenarios {
+  with_tool(() => {
+    write_file("in.csv", "{csv_header}1,sat,7,A,7:00,yes\n1,sat,7,\"B\x1b[2J\nC\",7:01,yes\n")
+    expect run_command("write in.csv out.pack").exit_code == 0
+    expect run_command("departures out.pack A")
+      == CommandResult { stdout: "sat 07:00 line 7 to B\u{fffd}[2J\u{fffd}C\n" }
   })
 }
 

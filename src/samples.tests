@@ -1,5 +1,5 @@
 // Timetables for the other modules' tests.
-import ./timetable { Call, Minute, Trip, time_text }
+import ./timetable { Call, Departure, Minute, Trip, time_text }
 
 // Makes a trip from its stops, as in "A B! C", where boarding is forbidden at B.
 pub fn trip(stops: Str, minutes: [Int], day: Str = "weekday", line: Str = "55") -> Trip {
@@ -49,6 +49,26 @@ fn Sketch.trip(self, repeat: Int) -> Trip {
 
 pub fn sketched_trips(sketches: [Sketch]) -> List<Trip> {
   sketches.flat_map(sketch => List.filled_by(sketch.repeats + 1, repeat => sketch.trip(repeat)))
+}
+
+// What leaves a stop, worked out without a pack.
+pub fn departures_from(stop: Str, trips: [Trip]) -> List<Departure> {
+  var departures = List<Departure>()
+  for one in trips {
+    last = one.calls.size - 1
+    for call in one.calls[..last] {
+      if call.stop != stop { continue }
+      departures.push(Departure {
+        day: one.day,
+        minute: call.minute,
+        line: one.line,
+        destination: one.calls[last].stop,
+        can_board: call.can_board,
+      })
+    }
+  }
+
+  departures
 }
 
 pub fn have_same_items<T: Equal>(first: [T], second: [T]) -> Bool {
