@@ -33,7 +33,6 @@ pub fn encode(pack: Pack) -> List<u8> {
 
   checksum = crc.crc32(0, out.bytes)
   out.bytes.put_le32(checksum)
-  prove out.bytes == layout.file(pack, names)
   proof if pack.keeps_limits() { round_trip.file_reads_back(pack, names) }
   out.bytes
 }
@@ -78,12 +77,7 @@ fn Encoder.patterns(edit self, patterns: [List<PatternStop>], stops: NameTable) 
     == old @bytes + layout.list(patterns, pattern => layout.pattern(pattern, stops.names))
 
   @number(patterns.size)
-  spec start = @bytes
-  for at, pattern in patterns {
-    invariant @bytes == start + patterns[..at].flat_map(done => layout.pattern(done, stops.names))
-
-    @pattern(pattern, stops)
-  }
+  for pattern in patterns { @pattern(pattern, stops) }
 }
 
 fn Encoder.pattern(edit self, pattern: [PatternStop], stops: NameTable) {

@@ -85,6 +85,8 @@ fn cover_by(starts: [Minute], strategy: Strategy) -> List<Series> {
     }
   }
 
+  // No start is left over, since each was among the minutes.
+  prove every minute: Minute { uncovered.count(minute) == 0 } by { cases minutes.has(minute) }
   series
 }
 
@@ -116,7 +118,7 @@ fn Uncovered.take_series(edit self, first: Minute, interval: Minute) -> Series {
 
   claim result.interval == interval
   claim every minute, _ in @counts { (old @counts).has(minute) }
-  claim if (old self).has(first) { result.count >= 1 and (old self).has(result.last_start()) }
+  claim if (old self).has(first) { result.count >= 1 and (old @counts).has(result.last_start()) }
   claim if interval > 0 and (old self).has(first + interval) { result.count != 1 }
 
   var count: Size = 0, minute = Int(first)

@@ -29,7 +29,7 @@ pub spec fn are_texts(all: [Text]) -> Bool {
 
 proof fn checksum_reads_back(n: u32, bytes: [u8]) {
   require bytes == [u8.wrap(n), u8.wrap(n >> 8), u8.wrap(n >> 16), u8.wrap(n >> 24)]
-  claim little_endian(bytes) == n by { unfold little_endian(bytes) 5 }
+  claim little_endian(bytes) == n
 }
 
 proof fn body_reads_back(pack: Pack, names: Names) {
@@ -55,8 +55,6 @@ proof fn body_reads_back(pack: Pack, names: Names) {
 proof fn number_reads_back(n: Int, largest: Int, rest: [u8]) {
   require 0 <= n <= largest, n < 1 << 64
   claim format.number(leb128.encoding(n) + rest, largest) == (n, rest)
-
-  leb128.reads_back(leb128.encoding(n) + rest, u64(n))
 }
 
 // Any bytes at all, where a `List<u8>` would have a largest size.
@@ -77,7 +75,6 @@ proof fn list_reads_back<T: Exact>(
 
   claim identical(format.list(layout.list(items, write) + rest, read), some((items, rest)))
 
-  number_reads_back(items.size, largest_list, items.flat_map(write) + rest)
   items_read_back(items, write, read, rest)
 }
 
@@ -107,14 +104,6 @@ proof fn items_read_back<T: Exact>(
 proof fn names_read_back(names: [Text], rest: [u8]) {
   require layout.is_in_order(names), are_texts(names)
   claim format.names(layout.list(names, layout.name) + rest) == (names, rest)
-
-  prove every name in names {
-    every after: Rest {
-      format.name(layout.name(name) + after.bytes) == (name, after.bytes)
-    }
-  } by {
-    number_reads_back(name.size, largest_list, name.bytes + after.bytes)
-  }
 
   list_reads_back(names, layout.name, format.name, rest)
 }
@@ -150,16 +139,6 @@ proof fn pattern_reads_back(pattern: [PatternStop], stops: [Text], rest: [u8]) {
     every entry in pattern { stops.has(entry.stop) }
   claim format.pattern(layout.pattern(pattern, stops) + rest, stops) == (pattern, rest)
 
-  prove every entry in pattern {
-    every after: Rest {
-      format.pattern_stop(layout.pattern_stop(entry, stops) + after.bytes, stops)
-        == (entry, after.bytes)
-    }
-  } by {
-    code = 2 * layout.index_of(stops, entry.stop) + if entry.can_board { 0 } else { 1 }
-    number_reads_back(code, 2 * stops.size - 1, after.bytes)
-  }
-
   list_reads_back(
     pattern,
     entry => layout.pattern_stop(entry, stops),
@@ -187,14 +166,6 @@ proof fn profiles_read_back(profiles: [List<Minute>], rest: [u8]) {
 proof fn profile_reads_back(profile: [Minute], rest: [u8]) {
   require profile.size <= largest_list
   claim format.profile(layout.profile(profile) + rest) == (profile, rest)
-
-  prove every leg in profile {
-    every after: Rest {
-      format.minutes(leb128.encoding(leg) + after.bytes) == (leg, after.bytes)
-    }
-  } by {
-    number_reads_back(leg, last_minute, after.bytes)
-  }
 
   list_reads_back(profile, leg => leb128.encoding(leg), format.minutes, rest)
 }
@@ -259,9 +230,6 @@ proof fn group_reads_back(group: Group, days: [Text], lines: [Text], rest: [u8])
 
 proof fn place_reads_back(place: Place, rest: [u8]) {
   claim format.place(layout.place(place) + rest) == (place, rest)
-
-  number_reads_back(place.index, format.largest_size, leb128.encoding(place.offset) + rest)
-  number_reads_back(place.offset, format.largest_size, rest)
 }
 
 proof fn series_reads_back(series: Series, rest: [u8]) {
@@ -269,7 +237,5 @@ proof fn series_reads_back(series: Series, rest: [u8]) {
   claim format.series(layout.series(series) + rest) == (series, rest)
 
   from_interval = if series.count > 1 { leb128.encoding(series.interval) + rest } else { rest }
-  number_reads_back(series.first, last_minute, leb128.encoding(series.count) + from_interval)
   number_reads_back(series.count, format.largest_size, from_interval)
-  number_reads_back(series.interval, last_minute, rest)
 }
