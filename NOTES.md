@@ -32,3 +32,4 @@
 - If sharing would make a pack larger, `write` saves the old writer's bytes. The only known case
   needs a trip with over two million stops.
 - A pack replaces any file of that name, except the timetable that it's made from.
+- A control character in a name is printed as U+FFFD, and kept as it is in the pack.

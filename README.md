@@ -41,18 +41,42 @@ The made-up city in test/city.sh has 97,200 trips in 3 million rows. Its pack sh
 to 314 KB, and `write` takes about 6 seconds and 400 MB of memory.
 
 ## What's proved
-- **Factoring keeps exactly the timetable's trips.** The patterns, profiles and series that are
-  found list each trip as often as the timetable does, with its own stops, minutes, line, service
-  day and boarding rules, and list no other trip. Reading the CSV before that, and turning those
-  parts into bytes after it, are only tested.
-- **`write` can't skip the comparison.** It saves only bytes that were compared with a file from the
-  old writer, with no difference found. That the comparison finds every difference is only tested.
+The claims about the whole program are at the top of src/main.stet. They're stated in terms of two
+descriptions that never run: src/timetable_rows.stet for the CSV, and src/format.stet for a pack.
+
+- **A timetable that's accepted is read exactly.** Each id makes one trip, from all of its rows in
+  their order, with their day, line, stops, boarding rules and times. 24:10 stays minute 1,450 of
+  its own service day. The proof starts at the file's text, and takes the csv library's word for
+  where its cells are.
+- **The factored bytes have exactly the timetable's trips.** Read as FORMAT.md says, they list each
+  trip as often as the timetable does, with its own stops, minutes, line, service day and boarding
+  rules, and list no other trip. The reader in this proof is src/format.stet, and not the Go one.
+- **Those bytes keep the format's limits.** The header, the checksum and the order of names are
+  right, every index and offset is in range, no series is empty, and no trip runs past minute 65,535.
+- **`write` saves those bytes, unless the old writer's are fewer.** Then it saves the old writer's,
+  whose contents are only tested. So a new pack is never larger than the old one.
+- **`write` can't skip the comparison.** The old writer is given all of the timetable's trips, and
+  what's saved has been compared with its file, with no difference found.
+- **No difference means that the old reader gave the same answers for both packs:** the same trips,
+  and the same departures at every stop that either names, each equally often. Nothing is proved
+  about whether those answers are right.
+- **Only the file that was asked for is saved,** and only by `write` or `write-old`. Neither saves a
+  pack for a timetable with no trips, or without first finding that the file isn't the timetable.
+- **The exit code 0 means that `write` or `write-old` saved its pack,** or that `compare` found no
+  difference between the two files that it was given.
+
+These say what can't go wrong when a command goes ahead. They don't say that it will, or rule out a
+panic. They rely on the claims of Stet's own libraries.
 
 ## What's checked on every run
-`write` checks that the old reader gets the same departures and trips from the new bytes as from
-the old writer's.
+- `write` checks that the old reader opens the new bytes, and gets the same departures and trips
+  from them as from the old writer's.
+- A trip that comes back from Go has to have two or more stops, and not go back in time.
 
 ## What's only tested
-- The Go writer and reader, the CSV reader, the new bytes, the comparison and all that's printed.
-- That a new pack is never larger than the old writer's. It may not be the smallest possible.
+- The Go writer and reader, and the glue that calls them. The reader's trips, stops and departures
+  are compared with generated timetables, since a slip there could hide in both packs.
+- That a valid timetable is accepted and its pack is saved, and that equal packs compare as equal.
+- That blank names are refused, and all that's printed, including the list from `departures`.
+- That factoring makes a pack smaller. It may not be the smallest possible.
 - That a crash or a failing disk leaves the earlier pack or the new one, and never part of one.
