@@ -52,7 +52,8 @@ descriptions that never run: src/timetable_rows.stet for the CSV, and src/format
   trip as often as the timetable does, with its own stops, minutes, line, service day and boarding
   rules, and list no other trip. The reader in this proof is src/format.stet, and not the Go one.
 - **Those bytes keep the format's limits.** The header, the checksum and the order of names are
-  right, every index and offset is in range, no series is empty, and no trip runs past minute 65,535.
+  right, every index and offset is in range, no series is empty, and no trip runs past minute
+  65,535.
 - **`write` saves those bytes, unless the old writer's are fewer.** Then it saves the old writer's,
   whose contents are only tested. So a new pack is never larger than the old one.
 - **`write` can't skip the comparison.** The old writer is given all of the timetable's trips, and
