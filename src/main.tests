@@ -148,6 +148,17 @@ test "a pack that differs from the old writer's isn't saved" with scenarios {
   })
 }
 
+test "the old writer's pack isn't saved when it's smaller for having lost a trip" with scenarios {
+  trips = [trip("A B", [0, 5]), trip("C D", [1450, 1455])]
+  Legacy.write.answer_next(Legacy.write(trips[..each(1, 0)]))
+  with_tool(() => {
+    write_file("in.csv", csv_text(trips))
+    write_file("out.pack", "earlier")
+    expect run_command("write in.csv out.pack").exit_code == 1
+    expect read_file("out.pack") == "earlier"
+  })
+}
+
 test "whatever fails, the pack is the earlier one or the new one" with scenarios {
   with_tool(() => {
     expect run_command("write-old in.csv out.pack") == CommandResult {}
