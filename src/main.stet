@@ -43,12 +43,12 @@ claim before io.save(path, _) {
   }
 }
 
-// `write-old` saves the old writer's bytes. Any other pack has exactly the same trips, and the old
-// reader has found no difference between the two.
+// `write-old` saves the old writer's bytes, and `write` the factored ones, unless they're more.
 claim before io.save(_, saved) {
   if is_write_old() { is_old_pack(saved) } else { is_new_pack(saved) }
 }
 
+// Whichever `write` saves, the old reader finds the same in it as in a pack with exactly the trips.
 claim before io.save(_, saved) { is_write_old() or was_checked(saved) }
 
 // A pack is synced as it's saved, and there's no other way to change a file.

@@ -26,10 +26,16 @@ spec fn is_new_pack(file: [u8]) -> Bool {
   }
 }
 
-// The claim on `compare_written` says what that comparison shows.
+// The file is one of two that were found to be the same: the old writer's, and one that lists
+// exactly the trips. The claim on `compare_written` says what that comparison shows.
 spec fn was_checked(file: [u8]) -> Bool {
-  any Legacy.write(_) returned reference {
-    last compare_written(reference, file) returned found and found.is_same()
+  any Legacy.write(trips) returned reference {
+    any factored_file(_) returned exact {
+      format.lists_exactly(exact, trips)
+        and (file == reference or file == exact)
+        and last compare_written(reference, exact) returned found
+        and found.is_same()
+    }
   }
 }
 
