@@ -13,8 +13,8 @@
 2. No trip is lost, and no extra trip appears.
 3. A trip after midnight stays on its original service day.
 4. A stop where boarding is forbidden never inherits permission from a shared pattern.
-5. A new pack is saved only if the old reader finds the same departures at every stop in it as in
-   the old writer's file. Otherwise the pack that was there is left alone.
+5. `write` saves a pack only if the old reader finds the same departures at every stop in the
+   factored file as in the old writer's. Otherwise the pack that was there is left alone.
 6. A new pack is never larger than the old writer's.
 
 ## Other rules

@@ -54,10 +54,11 @@ descriptions that never run: src/timetable_rows.stet for the CSV, and src/format
 - **Those bytes keep the format's limits.** The header, the checksum and the order of names are
   right, every index and offset is in range, no series is empty, and no trip runs past minute
   65,535.
-- **`write` saves those bytes, unless the old writer's are fewer.** Then it saves the old writer's,
-  whose contents are only tested. So a new pack is never larger than the old one.
-- **`write` can't skip the comparison.** The old writer is given all of the timetable's trips, and
-  what's saved has been compared with its file, with no difference found.
+- **`write` saves those bytes, unless the old writer's are fewer.** Then it saves the old writer's.
+  So a new pack is never larger than the old one.
+- **`write` can't skip the comparison.** The old writer is given all of the timetable's trips.
+  Before either its bytes or the factored ones are saved, the two have been compared with each
+  other, with no difference found.
 - **No difference means that the old reader gave the same answers for both packs:** the same trips,
   and the same departures at every stop that either names, each equally often. Nothing is proved
   about whether those answers are right.
@@ -70,8 +71,8 @@ These say what can't go wrong when a command goes ahead. They don't say that it 
 panic. They rely on the claims of Stet's own libraries.
 
 ## What's checked on every run
-- `write` checks that the old reader opens the new bytes, and gets the same departures and trips
-  from them as from the old writer's.
+- `write` checks that the old reader opens the factored bytes, and gets the same departures and
+  trips from them as from the old writer's.
 - A trip that comes back from Go has to have two or more stops, and not go back in time.
 
 ## What's only tested

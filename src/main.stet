@@ -87,14 +87,15 @@ fn write(source: Path, target: Path) -> Outcome {
   claim if succeeds and result == :done { io.save returned _ }
 
   refuse_to_overwrite(source, target)
-  (old_file, new_file) = both_files(read_timetable(source))
-  compared = compare_written(old_file, new_file)
+  (old_file, factored) = both_files(read_timetable(source))
+  compared = compare_written(old_file, factored)
   if not compared.is_same() {
     print_report(compared)
     Log.line("stoppack: the new pack differs from the old writer's, so it wasn't saved")
     return :packs_differ
   }
 
+  new_file = smaller_file(old_file, factored)
   io.save(target, new_file)
   print_report(compared)
   (old_size, new_size) = (old_file.size.with_commas(), new_file.size.with_commas())
@@ -102,15 +103,13 @@ fn write(source: Path, target: Path) -> Outcome {
   :done
 }
 
-// Returns the old writer's file, and the one that replaces it.
-fn both_files(trips: [Trip]) -> (List<u8>, List<u8>) {
-  claim result.1.size <= result.0.size
+fn both_files(trips: [Trip]) -> (List<u8>, List<u8>) { (Legacy.write(trips), factored_file(trips)) }
 
-  (old_file, factored) = (Legacy.write(trips), factored_file(trips))
+// An offset far into a long profile can take more bytes than sharing that profile saves.
+fn smaller_file(old_file: [u8], factored: [u8]) -> [u8] {
+  claim result.size <= old_file.size
 
-  // An offset far into a long profile can take more bytes than sharing that profile saves.
-  if factored.size > old_file.size { return (old_file, old_file) }
-  (old_file, factored)
+  if factored.size > old_file.size { old_file } else { factored }
 }
 
 fn factored_file(trips: [Trip]) -> List<u8> {
