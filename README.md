@@ -25,7 +25,8 @@ the whole of out/.
     Both packs have the same trips, and the same 30 departures at 5 stops.
 
 If two packs differ, it lists what's only in the old one (`-`) or the new one (`+`), and exits
-with 1. It exits with 2 for a wrong command line, or a file that it can't use.
+with 1. It exits with 2 for a wrong command line, or a file that it can't use. `write` prints its
+summary to standard error, so the pack can go to /dev/stdout.
 
 A timetable is a CSV file in UTF-8, with a row for each stop of each trip, in the order of travel:
 
@@ -64,6 +65,7 @@ descriptions that never run: src/timetable_rows.stet for the CSV, and src/format
   about whether those answers are right.
 - **Only the file that was asked for is saved,** and only by `write` or `write-old`. Neither saves a
   pack for a timetable with no trips, or without first finding that the file isn't the timetable.
+- **A run that saves a pack prints no message to standard output,** where the pack may be going.
 - **The exit code 0 means that `write` or `write-old` saved its pack,** or that `compare` found no
   difference between the two files that it was given.
 

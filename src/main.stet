@@ -100,9 +100,9 @@ fn write(source: Path, target: Path) -> Outcome {
 
   new_file = smaller_file(old_file, factored)
   io.save(target, new_file)
-  print_report(compared)
+  for line in compared.report() { io.print_error(line) }
   (old_size, new_size) = (old_file.size.with_commas(), new_file.size.with_commas())
-  print("Wrote {new_size} bytes, where the old writer takes {old_size}.")
+  io.print_error("Wrote {new_size} bytes, where the old writer takes {old_size}.")
   :done
 }
 

@@ -89,7 +89,7 @@ test "write saves a smaller pack with the same departures" with scenarios {
   same = "Both packs have the same trips, and the same 30 departures at 5 stops.\n"
   with_tool(() => {
     expect run_command("write in.csv new.pack")
-      == CommandResult { stdout: "{same}Wrote 133 bytes, where the old writer takes 253.\n" }
+      == CommandResult { stderr: "{same}Wrote 133 bytes, where the old writer takes 253.\n" }
     expect run_command("departures new.pack Kumpula") == CommandResult { stdout: from_kumpula }
     expect run_command("write-old in.csv old.pack") == CommandResult {}
     expect run_command("compare old.pack new.pack") == CommandResult { stdout: same }
@@ -118,7 +118,7 @@ test "names that differ in case or spaces are different stops" with scenarios {
       "in.csv",
       "{csv_header}1,sat,7,A,7:00,yes\n1,sat,7,a,7:01,yes\n1,sat,7,A ,7:02,yes\n",
     )
-    expect run_command("write in.csv out.pack").stdout.contains("2 departures at 3 stops")
+    expect run_command("write in.csv out.pack").stderr.contains("2 departures at 3 stops")
     expect run_command("departures out.pack A")
       == CommandResult { stdout: "sat 07:00 line 7 to A \n" }
   })
