@@ -1,5 +1,6 @@
 // Stores sequences so that one which is part of another takes no room. It serves both for stop
 // patterns and for running time profiles.
+import ./fingerprints { Fingerprints }
 
 pub data Place { index: Size, offset: Size }
 
@@ -21,6 +22,13 @@ pub fn share<T: Key + Copy + Owned>(sequences: [List<T>]) -> Sharing<T> {
   sizes = Set.of(sequences.map(sequence => sequence.size))
   var wholes = List<List<T>>(), found = Map<List<T>, Place>()
 
+  // Looking a part up takes time in its size, so we first ask how many of the sequences that are
+  // still missing have its fingerprint.
+  var digits = Map<T, u64>(), missing = Map<u64, Int>()
+  for sequence in wanted {
+    missing.increment(Fingerprints.of(sequence, edit digits).whole())
+  }
+
   // The longest come first, so a sequence has been found by its turn if it's part of any other.
   for whole in wanted.keys().sorted_by(sequence => -sequence.size) {
     invariant every known, place in found { is_at(wholes, place, known) }
@@ -28,10 +36,17 @@ pub fn share<T: Key + Copy + Owned>(sequences: [List<T>]) -> Sharing<T> {
     if found.has(whole) { continue }
     index = wholes.size
     wholes.push(whole)
+    prints = Fingerprints.of(whole, edit digits)
     for size in sizes {
       for offset in 0..whole.size - size + 1 {
+        fingerprint = prints.part(offset, size)
+        if (missing.get(fingerprint) else 0) == 0 { continue }
+
         part = whole[offset..offset + size]
-        if wanted.has(part) and not found.has(part) { found[part] = Place { index, offset } }
+        if wanted.has(part) and not found.has(part) {
+          found[part] = Place { index, offset }
+          missing[fingerprint] -= 1
+        }
       }
     }
   }

@@ -10,6 +10,19 @@ test "a sequence that skips an item, or runs the other way, is kept apart" {
   expect share_words(["abc", "ac", "cb"]).wholes.size == 3
 }
 
+test "sequences with the same fingerprint are told apart, and both are found" {
+  // These are the Thue-Morse words, which collide in any odd base.
+  var first: Text = "a", second: Text = "b"
+  for _ in 0..11 { (first, second) = (first + second, second + first) }
+
+  var digits = Map<u8, u64>()
+  both = Fingerprints.of((first + second).bytes, edit digits)
+  expect both.part(0, first.size) == both.part(first.size, second.size)
+
+  expect share_words([first, second]).wholes.size == 2
+  expect share_words([first, second, "{first}-{second}"]).wholes.size == 1
+}
+
 type Word = List<Bool> where 1 <= it.size <= 6
 
 test "just the sequences that aren't inside others are kept" (drawn: List<Word>) {
