@@ -47,8 +47,8 @@ descriptions that never run: src/timetable_rows.stet for the CSV, and src/format
 
 - **A timetable that's accepted is read exactly.** Each id makes one trip, from all of its rows in
   their order, with their day, line, stops, boarding rules and times. 24:10 stays minute 1,450 of
-  its own service day. The proof starts at the file's text, and takes the csv library's word for
-  where its cells are.
+  its own service day. No column is missing, and no id or name is empty. The proof starts at the
+  file's text, and takes the csv library's word for where its cells are.
 - **The factored bytes have exactly the timetable's trips.** Read as FORMAT.md says, they list each
   trip as often as the timetable does, with its own stops, minutes, line, service day and boarding
   rules, and list no other trip. The reader in this proof is src/format.stet, and not the Go one.
@@ -81,6 +81,7 @@ panic. They rely on the claims of Stet's own libraries.
 - The Go writer and reader, and the glue that calls them. The reader's trips, stops and departures
   are compared with generated timetables, since a slip there could hide in both packs.
 - That a valid timetable is accepted and its pack is saved, and that equal packs compare as equal.
-- That blank names are refused, and all that's printed, including the list from `departures`.
+- That a name of only spaces is refused.
+- What the messages say, and the list from `departures`.
 - That factoring makes a pack smaller. It may not be the smallest possible.
 - That a crash or a failing disk leaves the earlier pack or the new one, and never part of one.

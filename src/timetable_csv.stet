@@ -61,7 +61,7 @@ fn add_row(
   line_number: Int,
   earlier: ProofOnly<List<Cells>>,
 ) {
-  proved require are_drafts_of(drafts, earlier)
+  proved require are_drafts_of(drafts, earlier), row.cells().has_every_name()
   claim if succeeds { are_drafts_of(drafts, earlier + [row.cells()]) }
 
   edit draft =
@@ -117,6 +117,7 @@ table parse_boarding(text: Str) -> Bool? {
 }
 
 fn Draft.add(edit self, row: Row) {
+  proved require row.cells().has_every_name()
   claim @day == old @day and @line == old @line
   claim if succeeds {
     @calls.last() is some(call)

@@ -27,11 +27,17 @@ pub spec fn spell_trip(rows: [Cells], day: [u8], line: [u8], calls: [Call]) -> B
 }
 
 pub spec fn Cells.spells(self, day: [u8], line: [u8], call: Call) -> Bool {
-  @day == day
+  @has_every_name()
+    and @day == day
     and @line == line
     and @stop == call.stop.bytes
     and spells_minute(@time, call.minute)
     and @boarding == if call.can_board { "yes".bytes } else { "no".bytes }
+}
+
+// The cells of a missing column count as empty.
+pub spec fn Cells.has_every_name(self) -> Bool {
+  @trip.size > 0 and @day.size > 0 and @line.size > 0 and @stop.size > 0
 }
 
 pub spec fn rows_with(rows: [Cells], id: [u8]) -> [Cells] { rows.filter(row => row.trip == id) }
