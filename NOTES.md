@@ -5,6 +5,15 @@
   and no sample. The layout here is our own, so try a pack on a real vehicle computer first.
 - **What does the planning system export?** We assume a CSV with a row for each stop of each trip,
   and one time at each stop, in whole minutes.
+- **How can we tell that an export is whole?** A CSV that's cut off between rows is accepted, with
+  fewer trips or stops. So is one that's cut inside its last cell, if that's a name: H100 becomes
+  H10. Requiring a final line break would catch the second, but would refuse some valid CSV. A
+  count of rows from the planning system would catch the first.
+- **Can the export give two trips one id?** We assume not. If it does, and they have the same day
+  and line, and the second starts after the first ends, they're read as one long trip. A column
+  with each stop's position in its trip would let us refuse that.
+- **How much memory does a vehicle have?** `write` saves a pack of any size. With a figure, it could
+  refuse one that won't fit.
 - **Do vehicles need a trip's id?** We assume that they don't, since a repeating departure has
   nowhere to keep one. In a pack, a trip is its line, its service day, its stops and its minutes.
 
@@ -16,6 +25,7 @@
 5. `write` saves a pack only if the old reader finds the same departures at every stop in the
    factored file as in the old writer's. Otherwise the pack that was there is left alone.
 6. A new pack is never larger than the old writer's.
+7. A run that saves a pack prints no message to standard output, where the pack may be going.
 
 ## Other rules
 - Two trips that are alike in every way are two buses, so both are kept.

@@ -25,8 +25,9 @@ the whole of out/.
     Both packs have the same trips, and the same 30 departures at 5 stops.
 
 If two packs differ, it lists what's only in the old one (`-`) or the new one (`+`), and exits
-with 1. It exits with 2 for a wrong command line, or a file that it can't use. `write` prints its
-summary to standard error, so the pack can go to /dev/stdout.
+with 1. It exits with 2 for a wrong command line, or a file that it can't use, and with 101 if its
+output was lost or it panicked. `write` prints its summary to standard error, so the pack can go to
+/dev/stdout.
 
 A timetable is a CSV file in UTF-8, with a row for each stop of each trip, in the order of travel:
 
@@ -39,7 +40,8 @@ A timetable is a CSV file in UTF-8, with a row for each stop of each trip, in th
 | boarding | `yes` or `no` |
 
 The made-up city in test/city.sh has 97,200 trips in 3 million rows. Its pack shrinks from 10.5 MB
-to 314 KB, and `write` takes about 6 seconds and 400 MB of memory.
+to 314 KB, and `write` takes about 6 seconds and 400 MB of memory. `compare` lists every trip in
+full, so its memory follows the timetable's size, however small the packs are.
 
 ## What's proved
 The claims about the whole program are at the top of src/main.stet. They're stated in terms of two

@@ -1,6 +1,7 @@
 package legacy
 
-// A Pack is a file that has been opened. What the file shares stays shared in memory.
+// A Pack is a file that has been opened. What the file shares stays shared in memory, except that
+// visits has an entry for each leg of each group.
 type Pack struct {
 	stops  []string
 	groups []group

@@ -91,7 +91,7 @@ test "a missing column's message shows the header" {
     and "{e}" == "day: there's no column with this name (the header has 'trip', 'Day'), on line 2"
 }
 
-test "a file that was cut short in its last row is refused" {
+test "a file that was cut short in its last row is refused, if boarding is the last column" {
   text = "{csv_header}1,sat,55,A,7:00,yes\n1,sat,55,B,7:05,yes\n1,sat,55,C,7:10,yes"
   expect parse(text.first_bytes(text.size - each(1..19))) fails _
 }
