@@ -1,31 +1,22 @@
 # Notes
 
 ## Open questions
-- **What are the real format's bytes?** SPEC.md names what the format allows, but gives no layout
-  and no sample. The layout here is our own, so try a pack on a real vehicle computer first.
-- **What does the planning system export?** We assume a CSV with a row for each stop of each trip,
-  and one time at each stop, in whole minutes.
-- **How can we tell that an export is whole?** A CSV that's cut off between rows is accepted, with
-  fewer trips or stops. So is one that's cut inside its last cell, if that's a name: H100 becomes
-  H10. Requiring a final line break would catch the second, but would refuse some valid CSV. A
-  count of rows from the planning system would catch the first.
-- **Can the export give two trips one id?** We assume not. If it does, and they have the same day
-  and line, and the second starts after the first ends, they're read as one long trip. A column
-  with each stop's position in its trip would let us refuse that.
-- **How much memory does a vehicle have?** `write` saves a pack of any size. With a figure, it could
-  refuse one that won't fit.
-- **Do vehicles need a trip's id?** We assume that they don't, since a repeating departure has
-  nowhere to keep one. In a pack, a trip is its line, its service day, its stops and its minutes.
+- **Is a failed comparison one of `fit`'s refusals?** Those exit with 2, but all of `write`'s rules
+  apply too, and it exits with 1 if the packs differ. We keep 1, so that a script can tell a fault in
+  a writer from a request that can't be met. Nothing is saved either way.
 
 ## Rules that must always hold
 1. Every trip reads back with exactly its own stops and minutes.
-2. No trip is lost, and no extra trip appears.
+2. No trip is lost, and no extra trip appears. For `fit`, that means every trip of the chosen lines
+   for the days that it covers, including those still running from before, and no other. No trip or
+   covered day is cut short to save room.
 3. A trip after midnight stays on its original service day.
 4. A stop where boarding is forbidden never inherits permission from a shared pattern.
-5. `write` saves a pack only if the old reader finds the same departures at every stop in the
-   factored file as in the old writer's. Otherwise the pack that was there is left alone.
+5. `write` and `fit` save a pack only if the old reader finds the same departures at every stop in
+   the factored file as in the old writer's. Otherwise the pack that was there is left alone.
 6. A new pack is never larger than the old writer's.
 7. A run that saves a pack prints no message to standard output, where the pack may be going.
+8. A pack that `fit` saves is never over `--max-bytes`.
 
 ## Other rules
 - Two trips that are alike in every way are two buses, so both are kept.
@@ -43,3 +34,8 @@
   needs a trip with over two million stops.
 - A pack replaces any file of that name, except the timetable that it's made from.
 - A control character in a name is printed as U+FFFD, and kept as it is in the pack.
+- A pack from `fit` has the bytes that `write` would save for only its trips' rows.
+- One more date can make a pack smaller, if it has a route that earlier ones are parts of. So several
+  dates may fit where the next one wouldn't. `fit` ends on one of them, which may not be the latest.
+- A line counts as the timetable's even if it has no trips on the covered dates.
+- If the dates that fit have no trips, `fit` refuses, and says what the next date would take.

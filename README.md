@@ -39,6 +39,12 @@ A timetable is a CSV file in UTF-8, with a row for each stop of each trip, in th
 | time | HH:MM from the start of the service day, so ten past the next midnight is `24:10` |
 | boarding | `yes` or `no` |
 
+Two kinds of bad export can look just like a valid one, and are read as if they were:
+- **One that's cut off.** If the cut is between rows, the later stops and trips are missing. If it's
+  inside a name in the last cell, the name is shorter: H100 becomes H10.
+- **One that reuses a trip id.** Two trips with the same id, day and line are read as one long trip,
+  if the second starts no earlier than the first ends.
+
 The made-up city in test/city.sh has 97,200 trips in 3 million rows. Its pack shrinks from 10.5 MB
 to 314 KB, and `write` takes about 6 seconds and 400 MB of memory. `compare` lists every trip in
 full, so its memory follows the timetable's size, however small the packs are.
