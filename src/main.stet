@@ -9,6 +9,7 @@ import ./encoding
 import ./format
 import ./legacy { Legacy, Reader }
 import ./pack { Pack }
+import ./selection
 import ./timetable { Trip }
 import ./timetable_csv
 import ./timetable_rows
@@ -16,11 +17,20 @@ import ./timetable_rows
 // Writes timetable packs for vehicle computers, and reads them as a vehicle does.
 type Command =
   | write(timetable: cli.File, pack: cli.File)  // write a small pack, checked against the old one
+  | fit(timetable: cli.File, pack: cli.File, FitOptions)  // write a pack for a vehicle's memory
   | write_old(timetable: cli.File, pack: cli.File)  // write a pack with the old writer
   | compare(old_pack: cli.File, new_pack: cli.File)  // list the differences between two packs
   | departures(pack: cli.File, stop: Text)  // list what leaves a stop
 
+data FitOptions {
+  max_bytes: ByteLimit,  // the size of the largest pack that fits
+  lines: List<Text>,     // choose a line, in place of all of them
+}
+
+type ByteLimit = Int where it >= 1, "has to be at least 1"
+
 Command is cli.Cli
+FitOptions is cli.Cli { max_bytes as "--max-bytes N", lines as "--line NAME" }
 
 table Outcome  | exit_code: u8 {
   done         | 0
@@ -28,27 +38,28 @@ table Outcome  | exit_code: u8 {
   failed       | 2
 }
 
-// The old writer is given all of the trips in the timetable that the command line names.
+// Except by `fit`, the old writer is given all of the trips in the timetable that was named.
 claim before Legacy.write(trips) {
   any cli.read<Command>(_, _, _, _, _) returned command {
-    command is :write(source, _) | :write_old(source, _) and are_trips_of(trips, source.path())
+    command is :fit(_, _, _)
+      or command is :write(source, _) | :write_old(source, _) and are_trips_of(trips, source.path())
   }
 }
 
-// Nothing is saved but the file that `write` or `write-old` names.
+// Nothing is saved but the file that `write`, `fit` or `write-old` names.
 claim before io.save(path, _) {
   any cli.read<Command>(_, _, _, _, _) returned command {
-    command is :write(source, target) | :write_old(source, target)
+    command is :write(source, target) | :fit(source, target, _) | :write_old(source, target)
       and is_target(path, source.path(), target.path())
   }
 }
 
-// `write-old` saves the old writer's bytes, and `write` the factored ones, unless they're more.
+// `write-old` saves the old writer's bytes, and the others the factored ones, unless they're more.
 claim before io.save(_, saved) {
   if is_write_old() { is_old_pack(saved) } else { is_new_pack(saved) }
 }
 
-// Whichever `write` saves, the old reader finds the same in it as in a pack with exactly the trips.
+// Whichever they save, the old reader finds the same in it as in a pack with exactly the trips.
 claim before io.save(_, saved) { is_write_old() or was_checked(saved) }
 
 // A pack is synced as it's saved, and there's no other way to change a file.
@@ -60,7 +71,7 @@ fn main() -> u8 {
   claim if result == 0 {
     any cli.read<Command>(_, _, _, _, _) returned command {
       match command {
-        :write(_, _) | :write_old(_, _) => io.save returned _
+        :write(_, _) | :fit(_, _, _) | :write_old(_, _) => io.save returned _
         :compare(old_pack, new_pack) => were_compared(old_pack, new_pack)
         :departures(_, _) => true
       }
@@ -78,6 +89,7 @@ fn main() -> u8 {
 fn run(command: Command) -> Outcome {
   match command {
     :write(source, target) => return write(source.path(), target.path())
+    :fit(source, target, options) => return fit(source.path(), target.path(), options)
     :write_old(source, target) => write_old(source.path(), target.path())
     :compare(old_pack, new_pack) => return compare(old_pack.path(), new_pack.path())
     :departures(file, stop) => print_departures(file.path(), stop)
@@ -87,10 +99,23 @@ fn run(command: Command) -> Outcome {
 }
 
 fn write(source: Path, target: Path) -> Outcome {
-  claim if succeeds and result == :done { io.save returned _ }
-
   refuse_to_overwrite(source, target)
   (old_file, factored) = both_files(read_timetable(source))
+  save_checked(target, old_file, factored)
+}
+
+fn fit(source: Path, target: Path, options: FitOptions) -> Outcome {
+  refuse_to_overwrite(source, target)
+  trips = selection.on_lines(read_timetable(source), options.lines)
+  (old_file, factored) = both_files(trips)
+  size = smaller_file(old_file, factored).size
+  if size > options.max_bytes { fail TooLarge { size, max_bytes: options.max_bytes } }
+  save_checked(target, old_file, factored)
+}
+
+fn save_checked(target: Path, old_file: [u8], factored: [u8]) -> Outcome {
+  claim if succeeds and result == :done { io.save returned _ }
+
   compared = compare_written(old_file, factored)
   if not compared.is_same() {
     print_report(compared)
@@ -157,6 +182,16 @@ type BadFile { path: Path, reason: Text }
 
 BadFile is Shown {
   fn text(self) -> LogLine { "{@path}: {system.unquoted_line(@reason)}" }
+}
+
+type TooLarge { size: Int, max_bytes: Int }
+
+TooLarge is Shown {
+  fn text(self) -> LogLine {
+    system.unquoted_line(
+      "the pack needs {@size.with_commas()} bytes, but --max-bytes is {@max_bytes.with_commas()}"
+    )
+  }
 }
 
 fn refuse_to_overwrite(source: Path, target: Path) {

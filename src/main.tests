@@ -46,7 +46,7 @@ test "a bad timetable leaves the pack that was there" with scenarios {
   with_tool(() => {
     write_file("bad.csv", text)
     write_file("out.pack", "earlier")
-    expect run_command("{each("write", "write-old")} bad.csv out.pack")
+    expect run_command("{each("write", "write-old", "fit --max-bytes 999")} bad.csv out.pack")
       == refusal("bad.csv", "{reason}")
     expect read_file("out.pack") == "earlier"
   })
@@ -64,7 +64,7 @@ test "a wrong command line exits with 2, and saves nothing" with scenarios {
 test "the wrong file is refused" with scenarios {
   with_tool(() => {
     expect run_command("write-old x out.pack") == refusal("x", "no such file or folder")
-    expect run_command("{each("write", "write-old")} in.csv ./in.csv")
+    expect run_command("{each("write", "write-old", "fit --max-bytes 999")} in.csv ./in.csv")
       == refusal("./in.csv", "the pack would replace the timetable")
     expect run_command("departures in.csv A") == refusal("in.csv", "it isn't a timetable pack")
   })
@@ -154,7 +154,7 @@ test "the old writer's pack isn't saved when it's smaller for having lost a trip
   with_tool(() => {
     write_file("in.csv", csv_text(trips))
     write_file("out.pack", "earlier")
-    expect run_command("write in.csv out.pack").exit_code == 1
+    expect run_command("{each("write", "fit --max-bytes 999")} in.csv out.pack").exit_code == 1
     expect read_file("out.pack") == "earlier"
   })
 }
@@ -162,12 +162,13 @@ test "the old writer's pack isn't saved when it's smaller for having lost a trip
 test "whatever fails, the pack is the earlier one or the new one" with scenarios {
   with_tool(() => {
     expect run_command("write-old in.csv out.pack") == CommandResult {}
-    check_all_or_nothing("write in.csv out.pack")
+    check_all_or_nothing("{each("write", "fit --max-bytes 999")} in.csv out.pack")
   })
 }
 
 table Concurrent | arguments: Str {
   write          | "write in.csv out.pack"
+  fit            | "fit in.csv out.pack --max-bytes 999 --line 55N"
   write_old      | "write-old in.csv out.pack"
   departures     | "departures out.pack Kumpula"
 }
@@ -177,4 +178,68 @@ test "two commands at once act as if one ran after the other" (
   second: Concurrent,
 ) with scenarios {
   with_tool(() => check_concurrent(first.arguments, second.arguments))
+}
+
+// Runs `fit` on in.csv, which has to refuse for this reason, and leave the earlier pack alone.
+fn expect_fit_refuses(options: Str, reason: Str) {
+  write_file("kept.pack", "earlier")
+  expect run_command("fit in.csv kept.pack {options}")
+    == CommandResult { exit_code: 2, stderr: "stoppack: {reason}\n" }
+  expect read_file("kept.pack") == "earlier"
+}
+
+test "fit does what write does, if no line is chosen and the pack just fits" with scenarios {
+  with_tool(() => {
+    expect run_command("fit in.csv a --max-bytes 133") == run_command("write in.csv b")
+    expect read_file_bytes("a") == read_file_bytes("b")
+    expect_fit_refuses("--max-bytes 132", "the pack needs 133 bytes, but --max-bytes is 132")
+  })
+}
+
+test "fit keeps all trips of the chosen lines, whatever their days are called" with scenarios {
+  trips = [
+    trip("A B C", [420, 425, 435], "friday", "55"),
+    trip("A B! C", [1465, 1470, 1480], "friday", "55N"),
+    trip("B C", [1500, 1510], "saturday", "55N"),
+  ]
+  lines = each("--line 55N", "--line 55N --line 55N")
+  with_tool(() => {
+    write_file("in.csv", csv_text(trips))
+    fitted = run_command("fit in.csv out.pack --max-bytes 73 {lines}")
+    expect fitted.exit_code == 0
+      and fitted.stdout == ""
+      and fitted.stderr.contains("Wrote 73 bytes")
+    expect run_command("departures out.pack B") == CommandResult {
+      stdout: "friday 24:30 line 55N to C (no boarding)\nsaturday 25:00 line 55N to C\n",
+    }
+  })
+}
+
+test "fit names a line that the timetable doesn't have" with scenarios {
+  line = each("5", "55n", "55,55N")
+  with_tool(() => {
+    expect_fit_refuses(
+      "--max-bytes 999 --line 55 --line {line}",
+      "the timetable has no line \"{line}\"",
+    )
+  })
+}
+
+test "fit refuses a bad row on a line that wasn't chosen" with scenarios {
+  with_tool(() => {
+    write_file("in.csv", "{line55}9,friday,7,A,7:00,yes\n")
+    expect_fit_refuses(
+      "--max-bytes 999 --line 55",
+      "\"in.csv\": line 40: the trip has only one stop",
+    )
+  })
+}
+
+test "fit needs a size that's a whole number, and at least 1" with scenarios {
+  size = each("", "--max-bytes 0", "--max-bytes -1", "--max-bytes 999.5", "--max-bytes 1k")
+  with_tool(() => {
+    refused = run_command("fit in.csv out.pack {size}")
+    expect refused.exit_code == 2 and refused.stderr.lines()[0].contains("--max-bytes")
+    expect read_file_bytes("out.pack") is none
+  })
 }

@@ -8,7 +8,7 @@ trip,day,line,stop,time,boarding
 1,friday,7,B,24:03,no
 END
 
-for command in write write-old; do
+for command in write write-old "fit --max-bytes 999"; do
   "$PROGRAM" $command in.csv named.pack
 
   "$PROGRAM" $command in.csv /dev/stdout | cat > piped.pack
