@@ -1,4 +1,5 @@
 // Timetables for the other modules' tests.
+import time { Date }
 import ./timetable { Call, Departure, Minute, Trip, time_text }
 
 // Makes a trip from its stops, as in "A B! C", where boarding is forbidden at B.
@@ -14,6 +15,8 @@ pub fn trip(stops: Str, minutes: [Int], day: Str = "weekday", line: Str = "55") 
 
   Trip { day, line, calls }
 }
+
+pub fn date(text: Str) -> Date { Date.parse(text) else panic("a test names real dates") }
 
 pub type Few = Int where 0 <= it <= 3
 
