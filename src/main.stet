@@ -5,11 +5,12 @@ import io
 import printf
 import system
 import ./comparison { Comparison }
+import ./coverage { Coverage, Misfit }
 import ./encoding
 import ./format
 import ./legacy { Legacy, Reader }
 import ./pack { Pack }
-import ./selection
+import ./selection { Period }
 import ./timetable { Trip }
 import ./timetable_csv
 import ./timetable_rows
@@ -25,12 +26,16 @@ type Command =
 data FitOptions {
   max_bytes: ByteLimit,  // the size of the largest pack that fits
   lines: List<Text>,     // choose a line, in place of all of them
+  from: Text?,           // cover the whole dates that fit, from this one (YYYY-MM-DD)
 }
 
 type ByteLimit = Int where it >= 1, "has to be at least 1"
 
 Command is cli.Cli
-FitOptions is cli.Cli { max_bytes as "--max-bytes N", lines as "--line NAME" }
+
+FitOptions is cli.Cli {
+  max_bytes as "--max-bytes N", lines as "--line NAME", from as "--from DATE"
+}
 
 table Outcome  | exit_code: u8 {
   done         | 0
@@ -106,11 +111,31 @@ fn write(source: Path, target: Path) -> Outcome {
 
 fn fit(source: Path, target: Path, options: FitOptions) -> Outcome {
   refuse_to_overwrite(source, target)
-  trips = selection.on_lines(read_timetable(source), options.lines)
+  (trips, covered) = choose_trips(read_timetable(source), options)
   (old_file, factored) = both_files(trips)
   size = smaller_file(old_file, factored).size
   if size > options.max_bytes { fail TooLarge { size, max_bytes: options.max_bytes } }
-  save_checked(target, old_file, factored)
+
+  outcome = save_checked(target, old_file, factored)
+  if outcome == :done and covered is some(dates) { io.print_error(dates.report()) }
+  outcome
+}
+
+fn choose_trips(take all_trips: List<Trip>, options: FitOptions) -> (List<Trip>, Coverage?) {
+  from = options.from else return (selection.on_lines(all_trips, options.lines), none)
+  wanted = Period.rest_of(all_trips, from)
+  chosen = selection.on_lines(all_trips, options.lines)
+  found =
+    Coverage.find(chosen, wanted, options.max_bytes, period => pack_size(period.covered(chosen)))
+
+  trips = found.period.covered(chosen)
+  if trips.is_empty() { fail Misfit.no_trips(found) }
+  (trips, found)
+}
+
+fn pack_size(trips: [Trip]) -> Int {
+  (old_file, factored) = both_files(trips)
+  smaller_file(old_file, factored).size
 }
 
 fn save_checked(target: Path, old_file: [u8], factored: [u8]) -> Outcome {

@@ -10,8 +10,7 @@ pub BadChoice is Shown {
     system.unquoted_line(match self {
       :no_such_line(name) => "the timetable has no line \"{name}\""
       :not_a_date(day) => "--from needs real dates, written YYYY-MM-DD, and \"{day}\" isn't one"
-      :outside(date, dates) =>
-        "{date} is outside the timetable's dates, {dates.first} to {dates.last}"
+      :outside(date, dates) => "{date} is outside the timetable's dates, {dates.description()}"
     })
   }
 }
@@ -28,6 +27,8 @@ pub fn on_lines(take trips: List<Trip>, names: [Text]) -> List<Trip> {
 
 // Whole dates, including both of these.
 pub data Period { first: Date, last: Date }
+
+pub fn Period.description(self) -> Text { "{@first} to {@last}" }
 
 const minutes_per_day = 24 * 60
 
@@ -53,6 +54,6 @@ fn Period.covers(self, trip: Trip) -> Bool {
   date <= @last and arrival >= time.days_between(date, @first) * minutes_per_day
 }
 
-fn service_date(trip: Trip) -> Date {
+pub fn service_date(trip: Trip) -> Date {
   Date.parse(trip.day) else panic("Period.rest_of has checked every day")
 }
