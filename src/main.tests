@@ -3,7 +3,8 @@ import server/scenarios {
   CommandResult, check_all_or_nothing, check_concurrent, read_file, read_file_bytes, run_command,
   write_file,
 }
-import ./samples { Sketch, csv_header, csv_text, departures_from, sketched_trips, trip }
+import ./samples { Few, Sketch, csv_header, csv_text, departures_from, sketched_trips, trip }
+import ./timetable { Call }
 
 const line55: Str = embed "../examples/line55.csv"
 
@@ -349,5 +350,84 @@ test "fit crosses the longest gap between dates" with scenarios {
     expect run_command("{command} --max-bytes 68").stderr
       .ends_with("Covers 0000-01-01 to 9999-12-30.\nCovering 9999-12-31 too would take 69 bytes.\n")
     expect run_command("{command} --max-bytes 69").stderr.ends_with("to 9999-12-31.\n")
+  })
+}
+
+const week: List<Text> = [
+  "2028-02-26", "2028-02-27", "2028-02-28", "2028-02-29", "2028-03-01", "2028-03-02", "2028-03-03",
+]
+
+type DayOfWeek = Int where 0 <= it <= 6
+
+// A sketch's trips run around the midnight that ends this day, or else the next one.
+data DatedSketch { sketch: Sketch, day: DayOfWeek, is_a_day_late: Bool }
+
+fn DatedSketch.trips(self) -> List<Trip> {
+  var trips = sketched_trips([@sketch])
+  for edit one in trips {
+    one.day = week[@day]
+    if @is_a_day_late {
+      one.calls = one.calls.map(call => Call { ..call, minute: call.minute + 1440 })
+    }
+  }
+
+  trips
+}
+
+// The trips of a pack that covers these days of the week, worked out without a calendar.
+fn trips_during(trips: [Trip], first: Int, last: Int) -> List<Trip> {
+  trips.filter(one => {
+    day = week.find(one.day) else panic("every trip is in the week")
+    is_running = one.calls.any(call => call.minute >= 1440 * (first - day))
+    first <= day <= last or day < first and is_running
+  })
+}
+
+test "fit saves what write would for just the covered trips, or has a reason to refuse" (
+  one: DatedSketch,
+  others: List<DatedSketch>,
+  is_one_line: Bool,
+  start: Few,
+  limit_day: DayOfWeek,
+  is_a_byte_short: Bool,
+) with scenarios {
+  sketches = [one] + others
+  trips = sketches.flat_map(sketch => sketch.trips())
+  days = sketches.map(sketch => sketch.day).sorted()
+  final = days[days.size - 1]
+  first = min(days[0] + start, final)
+  chosen = trips.filter(other => not is_one_line or other.line == trips[0].line)
+
+  // The limit is at the edge of some date's size, where a slip is likeliest.
+  sizes = List.filled_by(week.size, last => pack_size(trips_during(chosen, first, last)))
+  limit = sizes[limit_day] - if is_a_byte_short { 1 } else { 0 }
+  valid_ends = List.filled_by(final + 1, day => day).filter(day => {
+    if sizes[final] <= limit { return day == final }
+    sizes[first] <= limit and first <= day < final and sizes[day] <= limit < sizes[day + 1]
+  })
+
+  with_trips(trips, () => {
+    write_file("out.pack", "earlier")
+    lines = if is_one_line { "--line {trips[0].line}" } else { "" }
+    fitted = run_command("fit in.csv out.pack --max-bytes {limit} --from {week[first]} {lines}")
+    if fitted.exit_code != 0 {
+      expect valid_ends.is_empty() or trips_during(chosen, first, valid_ends[0]).is_empty()
+      expect fitted.exit_code == 2 and read_file("out.pack") == "earlier"
+      return
+    }
+
+    last = valid_ends.first_where(day => fitted.stderr.contains("to {week[day]}."))
+      else panic("fit ended on a wrong date")
+    write_file("part.csv", csv_text(trips_during(chosen, first, last)))
+    var summary = run_command("write part.csv part.pack").stderr
+    summary.add("Covers {week[first]} to {week[last]}.\n")
+    if last < final {
+      summary.add(
+        "Covering {week[last + 1]} too would take {sizes[last + 1].with_commas()} bytes.\n"
+      )
+    }
+
+    expect fitted == CommandResult { stderr: summary }
+    expect read_file_bytes("out.pack") == read_file_bytes("part.pack")
   })
 }
