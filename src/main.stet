@@ -67,6 +67,22 @@ claim before io.save(_, saved) {
 // Whichever they save, the old reader finds the same in it as in a pack with exactly the trips.
 claim before io.save(_, saved) { is_write_old() or was_checked(saved) }
 
+// `fit` never saves more bytes than it was allowed.
+claim before io.save(_, saved) {
+  every cli.read<Command>(_, _, _, _, _) returned command {
+    if command is :fit(_, _, options) { saved.size <= options.max_bytes }
+  }
+}
+
+// The trips in its pack are just those that were asked for, and there's at least one.
+claim before io.save(_, _) {
+  every cli.read<Command>(_, _, _, _, _) returned command {
+    if command is :fit(source, _, options) {
+      last Legacy.write(trips) returned _ and were_asked_for(trips, source.path(), options)
+    }
+  }
+}
+
 // A pack is synced as it's saved, and there's no other way to change a file.
 claim before io.save(_, _, is_durable) { is_durable }
 claim never uses files except [files.read, io.save]
@@ -122,6 +138,9 @@ fn fit(source: Path, target: Path, options: FitOptions) -> Outcome {
 }
 
 fn choose_trips(take all_trips: List<Trip>, options: FitOptions) -> (List<Trip>, Coverage?) {
+  claim if succeeds { is_choice(result.0, result.1, old all_trips, options) }
+  claim if succeeds and (old all_trips).size > 0 { result.0.size > 0 }
+
   from = options.from else return (selection.on_lines(all_trips, options.lines), none)
   wanted = Period.rest_of(all_trips, from)
   chosen = selection.on_lines(all_trips, options.lines)

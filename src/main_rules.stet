@@ -15,27 +15,23 @@ spec fn is_old_pack(file: [u8]) -> Bool {
   any Legacy.write(_) returned written { file == written }
 }
 
-// The file lists exactly the trips that the old writer was given, unless the old writer's is
+// The file lists exactly the trips that the old writer was last given, unless the old writer's is
 // smaller and takes its place.
 spec fn is_new_pack(file: [u8]) -> Bool {
-  any Legacy.write(trips) returned reference {
-    any factored_file(_) returned factored {
-      format.lists_exactly(factored, trips)
-        and file == if factored.size <= reference.size { factored } else { reference }
-    }
+  last Legacy.write(trips) returned reference and any factored_file(_) returned factored {
+    format.lists_exactly(factored, trips)
+      and file == if factored.size <= reference.size { factored } else { reference }
   }
 }
 
 // The file is one of two that were found to be the same: the old writer's, and one that lists
 // exactly the trips. The claim on `compare_written` says what that comparison shows.
 spec fn was_checked(file: [u8]) -> Bool {
-  any Legacy.write(trips) returned reference {
-    any factored_file(_) returned exact {
-      format.lists_exactly(exact, trips)
-        and (file == reference or file == exact)
-        and last compare_written(reference, exact) returned found
-        and found.is_same()
-    }
+  last Legacy.write(trips) returned reference and any factored_file(_) returned exact {
+    format.lists_exactly(exact, trips)
+      and (file == reference or file == exact)
+      and last compare_written(reference, exact) returned found
+      and found.is_same()
   }
 }
 
@@ -44,6 +40,29 @@ spec fn are_trips_of(trips: [Trip], source: Path) -> Bool {
   any io.read_text(path, _) returned text {
     path == source and timetable_rows.describes(text, trips) and trips.size > 0
   }
+}
+
+// These are the file's trips on the chosen lines, and with `--from`, for the dates that were
+// chosen.
+spec fn were_asked_for(trips: [Trip], source: Path, options: FitOptions) -> Bool {
+  last choose_trips(all_trips, _) returned choice
+    and are_trips_of(all_trips, source)
+    and is_choice(trips, choice.1, all_trips, options)
+    and trips.size > 0
+}
+
+spec fn is_choice(
+  trips: [Trip],
+  covered: Coverage?,
+  all_trips: [Trip],
+  options: FitOptions,
+) -> Bool {
+  if not selection.has_lines(all_trips, options.lines) { return false }
+  chosen = selection.trips_on(all_trips, options.lines)
+  from = options.from else return covered is none and trips == chosen
+  covered is some(found)
+    and found.period.starts_on(from)
+    and trips == selection.trips_in(chosen, found.period)
 }
 
 spec fn were_compared(old_pack: cli.File, new_pack: cli.File) -> Bool {

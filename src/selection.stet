@@ -1,4 +1,6 @@
 // Chooses the trips that `fit` puts in a pack. They stay whole, and in the timetable's order.
+part selection_rules
+
 import system
 import time { Date }
 import ./timetable { Trip }
@@ -17,6 +19,10 @@ pub BadChoice is Shown {
 
 // With no names, all lines are chosen.
 pub fn on_lines(take trips: List<Trip>, names: [Text]) -> List<Trip> {
+  claim succeeds == has_lines(old trips, names)
+  claim if succeeds { result == trips_on(old trips, names) }
+  claim if succeeds and (old trips).size > 0 { result.size > 0 }
+
   for name in names {
     if not trips.any(trip => trip.line == name) { fail BadChoice.no_such_line(name) }
   }
@@ -26,7 +32,7 @@ pub fn on_lines(take trips: List<Trip>, names: [Text]) -> List<Trip> {
 }
 
 // Whole dates, including both of these.
-pub data Period { first: Date, last: Date }
+pub data Period { first: Date, last: Date } where first <= last
 
 pub fn Period.description(self) -> Text { "{@first} to {@last}" }
 
@@ -35,6 +41,7 @@ const minutes_per_day = 24 * 60
 // The period from this date through the timetable's final one.
 pub fn Period.rest_of(trips: [Trip], from: Str) -> Period {
   require trips.size > 0
+  claim if succeeds { result.is_rest_of(trips, from) }
 
   first = parse_date(from)
   dates = trips.map(trip => parse_date(trip.day)).sorted()
@@ -46,9 +53,20 @@ pub fn Period.rest_of(trips: [Trip], from: Str) -> Period {
 fn parse_date(day: Str) -> Date { Date.parse(day) else fail BadChoice.not_a_date(day) }
 
 // The trips of its service days, and those of earlier ones that are still running as it begins.
-pub fn Period.covered(self, trips: [Trip]) -> List<Trip> { trips.filter(trip => @covers(trip)) }
+pub fn Period.covered(self, trips: [Trip]) -> List<Trip> {
+  claim result == trips_in(trips, self)
+
+  trips.filter(trip => @covers(trip))
+}
 
 fn Period.covers(self, trip: Trip) -> Bool {
+  claim result == belongs_in(trip, self)
+
+  // No bus that calls anywhere during these dates is left out, whatever its service day.
+  claim every call in trip.calls {
+    if is_during(trip.day, call.minute, self) { result }
+  }
+
   date = service_date(trip)
   arrival = trip.calls[trip.calls.size - 1].minute
   date <= @last and arrival >= time.days_between(date, @first) * minutes_per_day
