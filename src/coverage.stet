@@ -3,6 +3,7 @@ import system
 import time { Date }
 import ./selection { Period }
 import ./timetable { Trip }
+import ./writers { pack_size }
 
 // `next_size` is that of the pack with one more date, if the timetable has one.
 pub data Coverage { period: Period, next_size: Int? }
@@ -26,23 +27,18 @@ pub Misfit is Shown {
 //
 // One more date can make a pack smaller, so this never infers one size from another. It closes in
 // from a period that was found to fit and a longer one that was found not to.
-pub fn Coverage.find(
-  trips: [Trip],
-  wanted: Period,
-  max_bytes: Int,
-  size_of: fn(Period) -> Int,
-) -> Coverage {
-  var long_size = size_of(wanted)
+pub fn Coverage.find(trips: [Trip], wanted: Period, max_bytes: Int) -> Coverage {
+  var long_size = pack_size(wanted.covered(trips))
   if long_size <= max_bytes { return Coverage { period: wanted, next_size: none } }
 
   periods = candidates(trips, wanted)
-  first_size = size_of(periods[0])
+  first_size = pack_size(periods[0].covered(trips))
   if first_size > max_bytes { fail Misfit.first_date_too_large(wanted.first, first_size) }
 
   var short = 0, long = periods.size - 1
   while long - short > 1 {
     guess = (short + long) / 2
-    size = size_of(periods[guess])
+    size = pack_size(periods[guess].covered(trips))
     if size <= max_bytes {
       short = guess
     } else {

@@ -6,14 +6,13 @@ import printf
 import system
 import ./comparison { Comparison }
 import ./coverage { Coverage, Misfit }
-import ./encoding
 import ./format
 import ./legacy { Legacy, Reader }
-import ./pack { Pack }
 import ./selection { Period }
 import ./timetable { Trip }
 import ./timetable_csv
 import ./timetable_rows
+import ./writers
 
 // Writes timetable packs for vehicle computers, and reads them as a vehicle does.
 type Command =
@@ -121,15 +120,15 @@ fn run(command: Command) -> Outcome {
 
 fn write(source: Path, target: Path) -> Outcome {
   refuse_to_overwrite(source, target)
-  (old_file, factored) = both_files(read_timetable(source))
+  (old_file, factored) = writers.both_files(read_timetable(source))
   save_checked(target, old_file, factored)
 }
 
 fn fit(source: Path, target: Path, options: FitOptions) -> Outcome {
   refuse_to_overwrite(source, target)
   (trips, covered) = choose_trips(read_timetable(source), options)
-  (old_file, factored) = both_files(trips)
-  size = smaller_file(old_file, factored).size
+  (old_file, factored) = writers.both_files(trips)
+  size = writers.smaller_file(old_file, factored).size
   if size > options.max_bytes { fail TooLarge { size, max_bytes: options.max_bytes } }
 
   outcome = save_checked(target, old_file, factored)
@@ -144,17 +143,11 @@ fn choose_trips(take all_trips: List<Trip>, options: FitOptions) -> (List<Trip>,
   from = options.from else return (selection.on_lines(all_trips, options.lines), none)
   wanted = Period.rest_of(all_trips, from)
   chosen = selection.on_lines(all_trips, options.lines)
-  found =
-    Coverage.find(chosen, wanted, options.max_bytes, period => pack_size(period.covered(chosen)))
+  found = Coverage.find(chosen, wanted, options.max_bytes)
 
   trips = found.period.covered(chosen)
   if trips.is_empty() { fail Misfit.no_trips(found) }
   (trips, found)
-}
-
-fn pack_size(trips: [Trip]) -> Int {
-  (old_file, factored) = both_files(trips)
-  smaller_file(old_file, factored).size
 }
 
 fn save_checked(target: Path, old_file: [u8], factored: [u8]) -> Outcome {
@@ -167,27 +160,12 @@ fn save_checked(target: Path, old_file: [u8], factored: [u8]) -> Outcome {
     return :packs_differ
   }
 
-  new_file = smaller_file(old_file, factored)
+  new_file = writers.smaller_file(old_file, factored)
   io.save(target, new_file)
   for line in compared.report() { io.print_error(line) }
   (old_size, new_size) = (old_file.size.with_commas(), new_file.size.with_commas())
   io.print_error("Wrote {new_size} bytes, where the old writer takes {old_size}.")
   :done
-}
-
-fn both_files(trips: [Trip]) -> (List<u8>, List<u8>) { (Legacy.write(trips), factored_file(trips)) }
-
-// An offset far into a long profile can take more bytes than sharing that profile saves.
-fn smaller_file(old_file: [u8], factored: [u8]) -> [u8] {
-  claim result.size <= old_file.size
-
-  if factored.size > old_file.size { old_file } else { factored }
-}
-
-fn factored_file(trips: [Trip]) -> List<u8> {
-  claim format.lists_exactly(result, trips)
-
-  encoding.encode(Pack.of(trips))
 }
 
 fn compare_written(old_file: [u8], new_file: [u8]) -> Comparison {

@@ -5,6 +5,7 @@ import server/scenarios {
 }
 import ./samples { Few, Sketch, csv_header, csv_text, departures_from, sketched_trips, trip }
 import ./timetable { Call }
+import ./writers
 
 const line55: Str = embed "../examples/line55.csv"
 
@@ -399,7 +400,7 @@ test "fit saves what write would for just the covered trips, or has a reason to 
   chosen = trips.filter(other => not is_one_line or other.line == trips[0].line)
 
   // The limit is at the edge of some date's size, where a slip is likeliest.
-  sizes = List.filled_by(week.size, last => pack_size(trips_during(chosen, first, last)))
+  sizes = List.filled_by(week.size, last => writers.pack_size(trips_during(chosen, first, last)))
   limit = sizes[limit_day] - if is_a_byte_short { 1 } else { 0 }
   valid_ends = List.filled_by(final + 1, day => day).filter(day => {
     if sizes[final] <= limit { return day == final }

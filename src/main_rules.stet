@@ -18,7 +18,7 @@ spec fn is_old_pack(file: [u8]) -> Bool {
 // The file lists exactly the trips that the old writer was last given, unless the old writer's is
 // smaller and takes its place.
 spec fn is_new_pack(file: [u8]) -> Bool {
-  last Legacy.write(trips) returned reference and any factored_file(_) returned factored {
+  last Legacy.write(trips) returned reference and any writers.factored_file(_) returned factored {
     format.lists_exactly(factored, trips)
       and file == if factored.size <= reference.size { factored } else { reference }
   }
@@ -27,7 +27,7 @@ spec fn is_new_pack(file: [u8]) -> Bool {
 // The file is one of two that were found to be the same: the old writer's, and one that lists
 // exactly the trips. The claim on `compare_written` says what that comparison shows.
 spec fn was_checked(file: [u8]) -> Bool {
-  last Legacy.write(trips) returned reference and any factored_file(_) returned exact {
+  last Legacy.write(trips) returned reference and any writers.factored_file(_) returned exact {
     format.lists_exactly(exact, trips)
       and (file == reference or file == exact)
       and last compare_written(reference, exact) returned found
