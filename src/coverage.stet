@@ -1,4 +1,6 @@
 // Finds how many dates a pack can cover within a size.
+part coverage_rules
+
 import system
 import time { Date }
 import ./selection { Period }
@@ -28,15 +30,21 @@ pub Misfit is Shown {
 // One more date can make a pack smaller, so this never infers one size from another. It closes in
 // from a period that was found to fit and a longer one that was found not to.
 pub fn Coverage.find(trips: [Trip], wanted: Period, max_bytes: Int) -> Coverage {
+  proved require every trip in trips { is_dated_by(trip, time.epoch_day(wanted.last)) }
+  claim if succeeds { result.is_full(trips, wanted, max_bytes) }
+
   var long_size = pack_size(wanted.covered(trips))
   if long_size <= max_bytes { return Coverage { period: wanted, next_size: none } }
 
   periods = candidates(trips, wanted)
-  first_size = pack_size(periods[0].covered(trips))
+  first_size = if periods.size == 1 { long_size } else { pack_size(periods[0].covered(trips)) }
   if first_size > max_bytes { fail Misfit.first_date_too_large(wanted.first, first_size) }
 
   var short = 0, long = periods.size - 1
   while long - short > 1 {
+    invariant 0 <= short < long < periods.size
+    invariant long_size > max_bytes and was_measured(trips, periods[long], long_size)
+
     guess = (short + long) / 2
     size = pack_size(periods[guess].covered(trips))
     if size <= max_bytes {
@@ -47,18 +55,49 @@ pub fn Coverage.find(trips: [Trip], wanted: Period, max_bytes: Int) -> Coverage 
     }
   }
 
+  proof one_more_date(trips, periods[short], periods[long])
   Coverage { period: periods[short], next_size: long_size }
 }
 
 // A date with no trips adds nothing to a pack, so a shorter period is only worth trying if it ends
 // on the eve of a service day. The shortest comes first.
 fn candidates(trips: [Trip], wanted: Period) -> List<Period> {
-  dates = Set.of(trips.map(selection.service_date)).keys()
-  later = dates.filter(date => date > wanted.first).sorted()
+  proved require every trip in trips { is_dated_by(trip, time.epoch_day(wanted.last)) }
+  claim result.last() == wanted
+  claim every period in result { period.first == wanted.first }
+  claim every at in 1..result.size {
+    result[at - 1].last < wanted.last and adds_one_date(trips, result[at - 1], result[at])
+  }
+
+  later = service_dates_after(wanted.first, trips)
   later.map(date => Period { first: wanted.first, last: shifted(date, -1) }) + [wanted]
 }
 
+fn service_dates_after(first: Date, trips: [Trip]) -> List<Date> {
+  claim every date in result {
+    date > first and any trip in trips { time.parsed_date(trip.day) == date }
+  }
+
+  claim every trip in trips {
+    if time.parsed_date(trip.day) is some(date) and date > first { result.has(date) }
+  }
+
+  claim every at, date in result {
+    every earlier in 0..at { time.epoch_day(result[earlier]) < time.epoch_day(date) }
+  }
+
+  later = trips.map(selection.service_date).filter(date => date > first)
+  dates = Set.of(later).keys().sorted()
+  prove every at, date in dates {
+    every earlier in 0..at { dates[earlier] != date }
+  }
+
+  dates
+}
+
 fn shifted(date: Date, days: Int) -> Date {
+  claim time.epoch_day(result) == time.epoch_day(date) + days
+
   date.plus_days(days) else panic("it's among the timetable's dates")
 }
 

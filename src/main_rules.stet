@@ -57,12 +57,17 @@ spec fn is_choice(
   all_trips: [Trip],
   options: FitOptions,
 ) -> Bool {
-  if not selection.has_lines(all_trips, options.lines) { return false }
   chosen = selection.trips_on(all_trips, options.lines)
-  from = options.from else return covered is none and trips == chosen
-  covered is some(found)
-    and found.period.starts_on(from)
-    and trips == selection.trips_in(chosen, found.period)
+  selection.has_lines(all_trips, options.lines) and match options.from {
+    none => covered is none and trips == chosen
+    some(from) => {
+      covered is some(found)
+        and trips == selection.trips_in(chosen, found.period)
+        and last Period.rest_of(_, _) returned wanted
+        and wanted.is_rest_of(all_trips, from)
+        and found.is_full(chosen, wanted, options.max_bytes)
+    }
+  }
 }
 
 spec fn were_compared(old_pack: cli.File, new_pack: cli.File) -> Bool {

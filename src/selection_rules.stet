@@ -15,7 +15,7 @@ pub spec fn trips_in(trips: [Trip], period: Period) -> [Trip] {
   trips.filter(trip => belongs_in(trip, period))
 }
 
-spec fn belongs_in(trip: Trip, period: Period) -> Bool {
+pub spec fn belongs_in(trip: Trip, period: Period) -> Bool {
   date = time.parsed_date(trip.day) else return false
   days_before = time.epoch_day(period.first) - time.epoch_day(date)
   if days_before <= 0 { return date <= period.last }
@@ -30,11 +30,9 @@ spec fn is_during(day: [u8], minute: Int, period: Period) -> Bool {
     <= time.epoch_day(period.last)
 }
 
-pub spec fn Period.starts_on(self, day: [u8]) -> Bool { time.parsed_date(day) == @first }
-
 // Every day is a date, and the period runs from one that's within them to the final one.
 pub spec fn Period.is_rest_of(self, trips: [Trip], from: [u8]) -> Bool {
-  @starts_on(from)
+  time.parsed_date(from) == @first
     and every trip in trips { time.parsed_date(trip.day) is some(date) and date <= @last }
     and any trip in trips { time.parsed_date(trip.day) == @last }
     and any trip in trips { time.parsed_date(trip.day) is some(date) and date <= @first }

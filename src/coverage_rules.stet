@@ -1,0 +1,55 @@
+// The terms of the search's claims.
+part of coverage
+
+// It has all of the wanted dates, or else the pack with one more was found to be too large.
+pub spec fn Coverage.is_full(self, trips: [Trip], wanted: Period, max_bytes: Int) -> Bool {
+  match @next_size {
+    none => @period == wanted
+    some(size) => {
+      @period.first == wanted.first
+        and @period.last < wanted.last
+        and was_too_large(trips, wanted, max_bytes)
+        and was_measured(trips, with_next_date(@period), size)
+        and size > max_bytes
+    }
+  }
+}
+
+spec fn was_measured(trips: [Trip], period: Period, size: Int) -> Bool {
+  any pack_size(packed) returned found {
+    packed == selection.trips_in(trips, period) and found == size
+  }
+}
+
+spec fn was_too_large(trips: [Trip], period: Period, max_bytes: Int) -> Bool {
+  any pack_size(packed) returned size {
+    packed == selection.trips_in(trips, period) and size > max_bytes
+  }
+}
+
+spec fn with_next_date(period: Period) -> Period {
+  next = time.date_of_epoch_day(time.epoch_day(period.last) + 1)
+  Period { first: period.first, last: next }
+}
+
+spec fn is_dated_by(trip: Trip, day_number: Int) -> Bool {
+  time.parsed_date(trip.day) is some(date) and time.epoch_day(date) <= day_number
+}
+
+// Of the dates that the longer period adds, only the first has trips.
+spec fn adds_one_date(trips: [Trip], short: Period, long: Period) -> Bool {
+  every trip in trips {
+    is_dated_by(trip, time.epoch_day(long.last))
+      == is_dated_by(trip, time.epoch_day(short.last) + 1)
+  }
+}
+
+proof fn one_more_date(trips: [Trip], short: Period, long: Period) {
+  require short.first == long.first, adds_one_date(trips, short, long)
+  claim selection.trips_in(trips, with_next_date(short)) == selection.trips_in(trips, long)
+
+  time.date_round_trip_from_day(time.epoch_day(short.last) + 1)
+  prove every trip in trips {
+    selection.belongs_in(trip, with_next_date(short)) == selection.belongs_in(trip, long)
+  }
+}
