@@ -344,6 +344,16 @@ test "fit covers every date if that fits, though the first date alone wouldn't" 
   })
 }
 
+test "fit doesn't say that it covers any dates if the packs differ" with scenarios {
+  wrong = Legacy.write([trip("A B", [0, 6], "2027-01-01")])
+  for _ in 0..2 { Legacy.write.answer_next(wrong) }  // One is measured, and the other compared.
+  with_trips([trip("A B", [0, 5], "2027-01-01")], () => {
+    fitted = run_command("fit in.csv out.pack --max-bytes 999 --from 2027-01-01")
+    expect fitted.exit_code == 1 and fitted.stderr.ends_with("so it wasn't saved\n")
+    expect read_file_bytes("out.pack") is none
+  })
+}
+
 test "fit crosses the longest gap between dates" with scenarios {
   trips = [trip("A B", [0, 5], "0000-01-01"), trip("A B", [0, 5], "9999-12-31")]
   command = "fit in.csv out.pack --from 0000-01-01"

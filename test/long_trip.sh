@@ -14,3 +14,9 @@ awk 'BEGIN {
 "$PROGRAM" write long.csv new.pack
 "$PROGRAM" write-old long.csv old.pack
 cmp old.pack new.pack
+
+# `fit` goes by the size of the file that's saved, so this just fits.
+sed s/friday/2027-01-08/ long.csv > dated.csv
+"$PROGRAM" write-old dated.csv old.pack
+"$PROGRAM" fit dated.csv fitted.pack --max-bytes $(($(wc -c < old.pack))) --from 2027-01-08
+cmp old.pack fitted.pack
