@@ -33,9 +33,10 @@
 - If sharing would make a pack larger, `write` saves the old writer's bytes. The only known case
   needs a trip with over two million stops.
 - A pack replaces any file of that name, except the timetable that it's made from.
-- A control character in a name is printed as U+FFFD, and kept as it is in the pack.
+- A control character in a name is printed as U+FFFD, or escaped in a refusal. The pack keeps it.
 - A pack from `fit` has the bytes that `write` would save for only its trips' rows.
 - One more date can make a pack smaller, if it has a route that earlier ones are parts of. So several
   dates may fit where the next one wouldn't. `fit` ends on one of them, which may not be the latest.
 - A line counts as the timetable's even if it has no trips on the covered dates.
 - If the dates that fit have no trips, `fit` refuses, and says what the next date would take.
+- A line whose name looks like an option is chosen as in `--line=-X`.

@@ -25,9 +25,9 @@ the whole of out/.
     Both packs have the same trips, and the same 30 departures at 5 stops.
 
 If two packs differ, it lists what's only in the old one (`-`) or the new one (`+`), and exits
-with 1. It exits with 2 for a wrong command line, or a file that it can't use, and with 101 if its
-output was lost or it panicked. `write` prints its summary to standard error, so the pack can go to
-/dev/stdout.
+with 1. It exits with 2 for a wrong command line, a file that it can't use or a refusal by `fit`, and
+with 101 if its output was lost or it panicked. `write` and `fit` print their summaries to standard
+error, so the pack can go to /dev/stdout.
 
 A timetable is a CSV file in UTF-8, with a row for each stop of each trip, in the order of travel:
 
@@ -49,9 +49,37 @@ The made-up city in test/city.sh has 97,200 trips in 3 million rows. Its pack sh
 to 314 KB, and `write` takes about 6 seconds and 400 MB of memory. `compare` lists every trip in
 full, so its memory follows the timetable's size, however small the packs are.
 
+## Fitting a vehicle's memory
+    stoppack fit TIMETABLE PACK --max-bytes N [--line NAME]... [--from DATE]
+
+`fit` saves the pack that `write` would for part of a timetable, in at most N bytes. Each `--line`
+chooses a line by its exact name, and with none, all are chosen. Without `--from`, the pack has all
+of those lines' trips.
+
+With `--from`, every day has to be a date, written YYYY-MM-DD. The pack covers whole service days
+from DATE through the timetable's final date, or else to a date that fits where one more wouldn't.
+It also has the earlier days' trips that reach their last stop at or after the midnight that begins
+DATE. Those stay whole, on their own service days.
+
+    $ out/stoppack fit dated.csv bus.pack --max-bytes 150 --line 55 --line 55N --from 2027-01-01
+    Both packs have the same trips, and the same 11 departures at 3 stops.
+    Wrote 139 bytes, where the old writer takes 178.
+    Covers 2027-01-01 to 2027-01-03.
+    Covering 2027-01-04 too would take 161 bytes.
+
+It refuses, and leaves any earlier pack alone, if:
+- The pack doesn't fit, and with `--from`, nor does DATE alone. It gives the bytes that are needed.
+- The timetable lacks a chosen line, or has a bad row on any line.
+- With `--from`, a day isn't a real date, or DATE is outside the dates of the whole timetable.
+- The pack would have no trips.
+
+For the year of dates in test/year.sh, `fit` takes about twice as long as `write`. It tries about
+ten packs, so it's slower where factoring is: six times as long with 1,000 different route lengths.
+
 ## What's proved
-The claims about the whole program are at the top of src/main.stet. They're stated in terms of two
-descriptions that never run: src/timetable_rows.stet for the CSV, and src/format.stet for a pack.
+The claims about the whole program are at the top of src/main.stet. They're stated in terms of
+descriptions that never run: src/timetable_rows.stet for the CSV, src/format.stet for a pack, and
+src/selection_rules.stet for the trips that `fit` chooses.
 
 - **A timetable that's accepted is read exactly.** Each id makes one trip, from all of its rows in
   their order, with their day, line, stops, boarding rules and times. 24:10 stays minute 1,450 of
@@ -71,24 +99,35 @@ descriptions that never run: src/timetable_rows.stet for the CSV, and src/format
 - **No difference means that the old reader gave the same answers for both packs:** the same trips,
   and the same departures at every stop that either names, each equally often. Nothing is proved
   about whether those answers are right.
-- **Only the file that was asked for is saved,** and only by `write` or `write-old`. Neither saves a
-  pack for a timetable with no trips, or without first finding that the file isn't the timetable.
+- **`fit` saves and compares as `write` does, with just the chosen trips.** Those are all of the
+  chosen lines' trips, or with `--from`, all that belong to the dates it settled on, including those
+  still running from before. Each is whole, and no bus of those lines that calls anywhere during
+  those dates is left out.
+- **A pack that `fit` saves is never over N bytes.** That's because it checks the size on every run.
+- **`fit` only stops before the final date if it has measured two packs as too large:** the one
+  through the final date, and the one with one more date.
+- **`fit` saves nothing for an unknown line,** or with `--from`, for a day that isn't a date or a
+  DATE outside the timetable's.
+- **Only the file that was asked for is saved,** and only by `write`, `fit` or `write-old`. None
+  saves a pack for no trips, or without first finding that the file isn't the timetable.
 - **A run that saves a pack prints no message to standard output,** where the pack may be going.
-- **The exit code 0 means that `write` or `write-old` saved its pack,** or that `compare` found no
-  difference between the two files that it was given.
+- **The exit code 0 means that `write`, `fit` or `write-old` saved its pack,** or that `compare`
+  found no difference between the two files that it was given.
 
 These say what can't go wrong when a command goes ahead. They don't say that it will, or rule out a
 panic. They rely on the claims of Stet's own libraries.
 
 ## What's checked on every run
-- `write` checks that the old reader opens the factored bytes, and gets the same departures and
-  trips from them as from the old writer's.
+- `write` and `fit` check that the old reader opens the factored bytes, and gets the same departures
+  and trips from them as from the old writer's.
 - A trip that comes back from Go has to have two or more stops, and not go back in time.
 
 ## What's only tested
 - The Go writer and reader, and the glue that calls them. The reader's trips, stops and departures
   are compared with generated timetables, since a slip there could hide in both packs.
 - That a valid timetable is accepted and its pack is saved, and that equal packs compare as equal.
+- That `fit` refuses only when it should, that the sizes it measures are those of the packs it would
+  save, and that its pack matches `write`'s byte for byte.
 - That a name of only spaces is refused.
 - What the messages say, and the list from `departures`.
 - That factoring makes a pack smaller. It may not be the smallest possible.
