@@ -119,6 +119,8 @@ fn run(command: Command) -> Outcome {
 }
 
 fn write(source: Path, target: Path) -> Outcome {
+  claim if succeeds and result == :done { io.save returned _ }
+
   refuse_to_overwrite(source, target)
   (old_file, factored) = writers.both_files(read_timetable(source))
   save_checked(target, old_file, factored)
