@@ -2,8 +2,8 @@
 
 ## Open questions
 - **Is a failed comparison one of `fit`'s refusals?** Those exit with 2, but all of `write`'s rules
-  apply too, and it exits with 1 if the packs differ. We keep 1, so that a script can tell a fault in
-  a writer from a request that can't be met. Nothing is saved either way.
+  apply too, and it exits with 1 if the packs differ. We keep 1, so that a script can tell a fault
+  in a writer from a request that can't be met. Nothing is saved either way.
 
 ## Rules that must always hold
 1. Every trip reads back with exactly its own stops and minutes.
@@ -35,8 +35,9 @@
 - A pack replaces any file of that name, except the timetable that it's made from.
 - A control character in a name is printed as U+FFFD, or escaped in a refusal. The pack keeps it.
 - A pack from `fit` has the bytes that `write` would save for only its trips' rows.
-- One more date can make a pack smaller, if it has a route that earlier ones are parts of. So several
-  dates may fit where the next one wouldn't. `fit` ends on one of them, which may not be the latest.
+- One more date can make a pack smaller, if it has a route that earlier ones are parts of. So
+  several dates may fit where the next one wouldn't. `fit` ends on one of them, which may not be the
+  latest.
 - A line counts as the timetable's even if it has no trips on the covered dates.
 - If the dates that fit have no trips, `fit` refuses, and says what the next date would take.
 - A line whose name looks like an option is chosen as in `--line=-X`.

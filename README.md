@@ -25,9 +25,9 @@ the whole of out/.
     Both packs have the same trips, and the same 30 departures at 5 stops.
 
 If two packs differ, it lists what's only in the old one (`-`) or the new one (`+`), and exits
-with 1. It exits with 2 for a wrong command line, a file that it can't use or a refusal by `fit`, and
-with 101 if its output was lost or it panicked. `write` and `fit` print their summaries to standard
-error, so the pack can go to /dev/stdout.
+with 1. It exits with 2 for a wrong command line, a file that it can't use or a refusal by `fit`,
+and with 101 if its output was lost or it panicked. `write` and `fit` print their summaries to
+standard error, so the pack can go to /dev/stdout.
 
 A timetable is a CSV file in UTF-8, with a row for each stop of each trip, in the order of travel:
 
