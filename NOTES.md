@@ -1,12 +1,14 @@
 # Notes
 
 ## Open questions
-- **Is a failed comparison one of `fit`'s refusals?** Those exit with 2, but all of `write`'s rules
-  apply too, and it exits with 1 if the packs differ. We keep 1, so that a script can tell a fault
-  in a writer from a request that can't be met. Nothing is saved either way.
+- **What should `fit` do with a trip that `--closed` leaves with one call, or none?** A pack can't
+  hold it, and leaving it out would break rule 2. So `fit` refuses, and names the trip, if it's one
+  that the pack would cover. The cost is that closing one end of a two-stop shuttle blocks every
+  pack with that shuttle. Such a trip has no departures left, so you may prefer to drop it.
 
 ## Rules that must always hold
-1. Every trip reads back with exactly its own stops and minutes.
+1. Every trip reads back with exactly its own stops and minutes, apart from the stops that `fit` is
+   told are closed.
 2. No trip is lost, and no extra trip appears. For `fit`, that means every trip of the chosen lines
    for the days that it covers, including those still running from before, and no other. No trip or
    covered day is cut short to save room.
@@ -17,6 +19,8 @@
 6. A new pack is never larger than the old writer's.
 7. A run that saves a pack prints no message to standard output, where the pack may be going.
 8. A pack that `fit` saves is never over `--max-bytes`.
+9. No trip in a saved pack calls at a closed stop.
+10. Closing a stop changes no minute, service day or boarding rule at any other stop.
 
 ## Other rules
 - Two trips that are alike in every way are two buses, so both are kept.
@@ -40,4 +44,9 @@
   latest.
 - A line counts as the timetable's even if it has no trips on the covered dates.
 - If the dates that fit have no trips, `fit` refuses, and says what the next date would take.
-- A line whose name looks like an option is chosen as in `--line=-X`.
+- A line or stop whose name looks like an option is given as in `--line=-X` or `--closed=-X`.
+- Two calls at one stop are both kept when all that was between them is closed. So with B closed,
+  the loop A, B, A still runs from A to A.
+- A trip with fewer than two open calls takes no bytes while `fit` works out which dates fit, or in
+  the size that it gives for the next date. If it's on a date that fits, `fit` refuses, and doesn't
+  end the pack early to avoid it.
