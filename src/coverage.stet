@@ -3,6 +3,7 @@ part coverage_rules
 
 import system
 import time { Date }
+import ./closures
 import ./selection { Period }
 import ./timetable { Trip }
 import ./writers { pack_size }
@@ -29,15 +30,15 @@ pub Misfit is Shown {
 //
 // One more date can make a pack smaller, so this never infers one size from another. It closes in
 // from a period that was found to fit and a longer one that was found not to.
-pub fn Coverage.find(trips: [Trip], wanted: Period, max_bytes: Int) -> Coverage {
+pub fn Coverage.find(trips: [Trip], closed: Set<Text>, wanted: Period, max_bytes: Int) -> Coverage {
   proved require every trip in trips { is_dated_by(trip, time.epoch_day(wanted.last)) }
   claim if succeeds { result.is_full(trips, wanted, max_bytes) }
 
-  var long_size = pack_size(wanted.covered(trips))
+  var long_size = measure(trips, closed, wanted)
   if long_size <= max_bytes { return Coverage { period: wanted, next_size: none } }
 
   periods = candidates(trips, wanted)
-  first_size = if periods.size == 1 { long_size } else { pack_size(periods[0].covered(trips)) }
+  first_size = if periods.size == 1 { long_size } else { measure(trips, closed, periods[0]) }
   if first_size > max_bytes { fail Misfit.first_date_too_large(wanted.first, first_size) }
 
   var short = 0, long = periods.size - 1
@@ -46,7 +47,7 @@ pub fn Coverage.find(trips: [Trip], wanted: Period, max_bytes: Int) -> Coverage 
     invariant long_size > max_bytes and was_measured(trips, periods[long], long_size)
 
     guess = (short + long) / 2
-    size = pack_size(periods[guess].covered(trips))
+    size = measure(trips, closed, periods[guess])
     if size <= max_bytes {
       short = guess
     } else {
@@ -57,6 +58,10 @@ pub fn Coverage.find(trips: [Trip], wanted: Period, max_bytes: Int) -> Coverage 
 
   proof one_more_date(trips, periods[short], periods[long])
   Coverage { period: periods[short], next_size: long_size }
+}
+
+fn measure(trips: [Trip], closed: Set<Text>, period: Period) -> Int {
+  pack_size(closures.packable_parts(period.covered(trips), closed))
 }
 
 // A date with no trips adds nothing to a pack, so a shorter period is only worth trying if it ends

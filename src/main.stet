@@ -4,6 +4,7 @@ import cli
 import io
 import printf
 import system
+import ./closures
 import ./comparison { Comparison }
 import ./coverage { Coverage, Misfit }
 import ./format
@@ -26,6 +27,7 @@ data FitOptions {
   max_bytes: ByteLimit,  // the size of the largest pack that fits
   lines: List<Text>,     // choose a line, in place of all of them
   from: Text?,           // cover the whole dates that fit, from this one (YYYY-MM-DD)
+  closed: List<Text>,    // leave out every call at this stop
 }
 
 type ByteLimit = Int where it >= 1, "has to be at least 1"
@@ -33,7 +35,10 @@ type ByteLimit = Int where it >= 1, "has to be at least 1"
 Command is cli.Cli
 
 FitOptions is cli.Cli {
-  max_bytes as "--max-bytes N", lines as "--line NAME", from as "--from DATE"
+  max_bytes as "--max-bytes N",
+  lines as "--line NAME",
+  from as "--from DATE",
+  closed as "--closed STOP"
 }
 
 table Outcome  | exit_code: u8 {
@@ -142,12 +147,16 @@ fn choose_trips(take all_trips: List<Trip>, options: FitOptions) -> (List<Trip>,
   claim if succeeds { is_choice(result.0, result.1, old all_trips, options) }
   claim if succeeds and (old all_trips).size > 0 { result.0.size > 0 }
 
-  from = options.from else return (selection.on_lines(all_trips, options.lines), none)
+  closed = closures.stops_named(all_trips, options.closed)
+  from = options.from
+    else return (closures.skip_stops(selection.on_lines(all_trips, options.lines), closed), none)
+
   wanted = Period.rest_of(all_trips, from)
   chosen = selection.on_lines(all_trips, options.lines)
-  found = Coverage.find(chosen, wanted, options.max_bytes)
+  found = Coverage.find(chosen, closed, wanted, options.max_bytes)
 
-  trips = found.period.covered(chosen)
+  // Trips are chosen while they're whole, since one may still be running only to a closed stop.
+  trips = closures.skip_stops(found.period.covered(chosen), closed)
   if trips.is_empty() { fail Misfit.no_trips(found) }
   (trips, found)
 }

@@ -364,6 +364,106 @@ test "fit crosses the longest gap between dates" with scenarios {
   })
 }
 
+test "fit leaves out closed stops on every line and day, and each time round a loop"
+    with scenarios {
+  trips = [
+    trip("A B C D E", [420, 424, 427, 433, 438], "friday", "55"),
+    trip("A B! C D E", [435, 439, 442, 448, 453], "friday", "55"),
+    trip("B C! D", [1438, 1443, 1449], "friday", "55N"),
+    trip("A B C B C A", [540, 542, 545, 549, 554, 560], "saturday", "8"),
+    trip("F G C D", [480, 483, 486, 490], "friday", "7"),
+  ]
+  options = "--line 55 --line 55N --line 8 --closed B --closed E --closed B --closed G"
+  from_c = """
+    friday 07:07 line 55 to D
+    friday 07:22 line 55 to D
+    friday 24:03 line 55N to D (no boarding)
+    saturday 09:05 line 8 to A
+    saturday 09:14 line 8 to A
+
+    """
+  with_trips(trips, () => {
+    fitted = run_command("fit in.csv out.pack --max-bytes 1000 {options}")
+    expect fitted.exit_code == 0 and fitted.stdout == ""
+    expect fitted.stderr.contains("the same 8 departures at 3 stops.\nWrote")
+    expect run_command("departures out.pack C") == CommandResult { stdout: from_c }
+    expect run_command("departures out.pack B") == refusal("out.pack", "it has no stop named B")
+
+    expect_fit_refuses("--max-bytes 1000 --closed Kumpula", "the timetable has no stop \"Kumpula\"")
+  })
+}
+
+test "more dates fit without a closed stop, and a bus that's bound for it is kept" with scenarios {
+  trips = [
+    trip("A C! D Koskela", [1425, 1430, 1436, 1442], "2027-01-10", "55N"),
+    trip("A C D Koskela", [1410, 1415, 1421, 1427], "2027-01-10"),
+    trip("A C D Koskela", [420, 425, 431, 437], "2027-01-11"),
+    trip("A C D Koskela", [430, 435, 441, 447], "2027-01-12"),
+    trip("A C D Koskela", [440, 445, 451, 457], "2027-01-13"),
+  ]
+  command = "fit in.csv out.pack --max-bytes 105 --from 2027-01-11"
+  from_c = """
+    2027-01-10 23:50 line 55N to D (no boarding)
+    2027-01-11 07:05 line 55 to D
+    2027-01-12 07:15 line 55 to D
+
+    """
+  with_trips(trips, () => {
+    expect run_command("{command}").stderr.contains("Covers 2027-01-11 to 2027-01-11.")
+
+    fitted = run_command("{command} --closed Koskela")
+    expect fitted.exit_code == 0 and fitted.stdout == ""
+    expect fitted.stderr.ends_with(
+      "to 2027-01-12.\nCovering 2027-01-13 too would take 127 bytes.\n"
+    )
+    expect run_command("departures out.pack C") == CommandResult { stdout: from_c }
+    expect run_command("departures out.pack D") == CommandResult {}
+  })
+}
+
+test "fit refuses a bad row at a closed stop" with scenarios {
+  rows = "1,friday,55,A,07:00,yes\n1,friday,55,B,07:04,maybe\n1,friday,55,C,07:07,yes\n"
+  with_tool(() => {
+    write_file("in.csv", "{csv_header}{rows}")
+    expect_fit_refuses(
+      "--max-bytes 1000 --closed B",
+      "\"in.csv\": line 3: boarding isn't yes or no",
+    )
+  })
+}
+
+test "fit refuses a trip with too few open stops, but only if the pack would have it"
+    with scenarios {
+  reason = "--closed would leave a trip with fewer than two stops: 2026-12-31 24:10 line 7 from B"
+  with_trips(new_year(), () => {
+    expect_fit_refuses("--max-bytes 999 --closed D", reason)
+    expect_fit_refuses("--max-bytes 999 --closed D --closed B", reason)
+    expect_fit_refuses("--max-bytes 999 --closed D --from 2027-01-01", reason)
+    for choice in ["--line 55", "--from 2027-01-03"] {
+      command = "fit in.csv out.pack --max-bytes 999 {choice}"
+      fitted = run_command("{command} --closed D")
+      expect fitted.exit_code == 0 and fitted == run_command("{command}")
+    }
+  })
+}
+
+test "a trip with too few open stops doesn't matter on a date that doesn't fit" with scenarios {
+  trips = [
+    trip("A B C", [420, 425, 435], "2027-01-01"),
+    trip("A B C", [420, 425, 435], "2027-01-02"),
+    trip("B C", [545, 555], "2027-01-02"),
+  ]
+  options = "--from 2027-01-01 --closed C"
+  with_trips(trips, () => {
+    expect run_command("fit in.csv out.pack --max-bytes 70 {options}").stderr
+      .ends_with("to 2027-01-01.\nCovering 2027-01-02 too would take 71 bytes.\n")
+    expect_fit_refuses(
+      "--max-bytes 71 {options}",
+      "--closed would leave a trip with fewer than two stops: 2027-01-02 09:05 line 55 from B",
+    )
+  })
+}
+
 const week: List<Text> = [
   "2028-02-26", "2028-02-27", "2028-02-28", "2028-02-29", "2028-03-01", "2028-03-02", "2028-03-03",
 ]
