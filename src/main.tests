@@ -494,23 +494,28 @@ fn trips_during(trips: [Trip], first: Int, last: Int) -> List<Trip> {
   })
 }
 
-test "fit saves what write would for just the covered trips, or has a reason to refuse" (
-  one: DatedSketch,
-  others: List<DatedSketch>,
-  is_one_line: Bool,
-  start: Few,
-  limit_day: DayOfWeek,
-  is_a_byte_short: Bool,
-) with scenarios {
-  sketches = [one] + others
-  trips = sketches.flat_map(sketch => sketch.trips())
-  days = sketches.map(sketch => sketch.day).sorted()
+// The trips that keep two or more rows when those at the closed stops are deleted.
+fn without_stops(trips: [Trip], closed: [Text]) -> List<Trip> {
+  trips.filter_map(one => {
+    calls = one.calls.filter(call => not closed.has(call.stop))
+    if calls.size < 2 { none } else { Trip { ..one, calls } }
+  })
+}
+
+data FitRequest { is_one_line: Bool, start: Few, limit_day: DayOfWeek, is_a_byte_short: Bool }
+
+fn expect_fit_matches_model(trips: [Trip], request: FitRequest, closed: [Text]) {
+  FitRequest { is_one_line, start, limit_day, is_a_byte_short } = request
+  days = trips.filter_map(one => week.find(one.day)).sorted()
   final = days[days.size - 1]
   first = min(days[0] + start, final)
   chosen = trips.filter(other => not is_one_line or other.line == trips[0].line)
 
   // The limit is at the edge of some date's size, where a slip is likeliest.
-  sizes = List.filled_by(week.size, last => writers.pack_size(trips_during(chosen, first, last)))
+  sizes = List.filled_by(week.size, last => {
+    writers.pack_size(without_stops(trips_during(chosen, first, last), closed))
+  })
+
   limit = sizes[limit_day] - if is_a_byte_short { 1 } else { 0 }
   valid_ends = List.filled_by(final + 1, day => day).filter(day => {
     if sizes[final] <= limit { return day == final }
@@ -520,16 +525,29 @@ test "fit saves what write would for just the covered trips, or has a reason to 
   with_trips(trips, () => {
     write_file("out.pack", "earlier")
     lines = if is_one_line { "--line {trips[0].line}" } else { "" }
-    fitted = run_command("fit in.csv out.pack --max-bytes {limit} --from {week[first]} {lines}")
+    stops = closed.map(stop => "--closed {stop}").join(" ")
+    fitted =
+      run_command("fit in.csv out.pack --max-bytes {limit} --from {week[first]} {lines} {stops}")
     if fitted.exit_code != 0 {
-      expect valid_ends.is_empty() or trips_during(chosen, first, valid_ends[0]).is_empty()
+      would_lose_trip = valid_ends.any(day => {
+        during = trips_during(chosen, first, day)
+        without_stops(during, closed).size < during.size
+      })
+
+      expect valid_ends.is_empty()
+        or trips_during(chosen, first, valid_ends[0]).is_empty()
+        or would_lose_trip
       expect fitted.exit_code == 2 and read_file("out.pack") == "earlier"
       return
     }
 
     last = valid_ends.first_where(day => fitted.stderr.contains("to {week[day]}."))
       else panic("fit ended on a wrong date")
-    write_file("part.csv", csv_text(trips_during(chosen, first, last)))
+    covered = trips_during(chosen, first, last)
+    served = without_stops(covered, closed)
+    expect served.size == covered.size
+
+    write_file("part.csv", csv_text(served))
     var summary = run_command("write part.csv part.pack").stderr
     summary.add("Covers {week[first]} to {week[last]}.\n")
     if last < final {
@@ -541,4 +559,29 @@ test "fit saves what write would for just the covered trips, or has a reason to 
     expect fitted == CommandResult { stderr: summary }
     expect read_file_bytes("out.pack") == read_file_bytes("part.pack")
   })
+}
+
+test "fit saves what write would for just the covered trips, or has a reason to refuse" (
+  one: DatedSketch,
+  others: List<DatedSketch>,
+  request: FitRequest,
+) with scenarios {
+  expect_fit_matches_model(([one] + others).flat_map(sketch => sketch.trips()), request, [])
+}
+
+test "fit --closed saves what write would for just the open stops, or has a reason to refuse" (
+  one: DatedSketch,
+  others: List<DatedSketch>,
+  request: FitRequest,
+  closed_at: [Few; 2],
+  allows_short_trips: Bool,
+) with scenarios {
+  road = trip("A B C D E F", [1436, 1437, 1438, 1439, 1440, 1441], week[one.day])
+  closed = closed_at.map(at => road.calls[at].stop)
+
+  // Most weeks have a trip that's too short, so without this we'd test little but refusals.
+  trips = ([one] + others)
+    .flat_map(sketch => sketch.trips())
+    .filter(other => allows_short_trips or not without_stops([other], closed).is_empty())
+  expect_fit_matches_model(trips + [road], request, closed)
 }
