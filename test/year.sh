@@ -32,3 +32,11 @@ tr -d , < message | grep -Fx "Covering 2027-12-31 too would take $(($(wc -c < ye
 grep -vF 2027-12-31 year.csv > part.csv
 "$PROGRAM" write part.csv part.pack
 cmp part.pack fitted.pack
+
+# Close every third stop, which is the first of some lines and the last of others.
+closed=$(awk -F, 'NR > 1 && substr($4, 2) % 3 == 0 { print "--closed", $4 }' year.csv | sort -u)
+awk -F, 'NR == 1 || substr($4, 2) % 3 != 0' part.csv > open.csv
+"$PROGRAM" write open.csv open.pack
+timeout $((6 * write_seconds)) "$PROGRAM" fit year.csv fitted.pack \
+  --max-bytes $(($(wc -c < open.pack))) --from 2027-01-01 $closed
+cmp open.pack fitted.pack
