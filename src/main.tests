@@ -569,6 +569,8 @@ test "fit saves what write would for just the covered trips, or has a reason to 
   expect_fit_matches_model(([one] + others).flat_map(sketch => sketch.trips()), request, [])
 }
 
+const closable: List<Text> = ["A", "B", "C", "D"]
+
 test "fit --closed saves what write would for just the open stops, or has a reason to refuse" (
   one: DatedSketch,
   others: List<DatedSketch>,
@@ -576,12 +578,18 @@ test "fit --closed saves what write would for just the open stops, or has a reas
   closed_at: [Few; 2],
   allows_short_trips: Bool,
 ) with scenarios {
-  road = trip("A B C D E F", [1436, 1437, 1438, 1439, 1440, 1441], week[one.day])
-  closed = closed_at.map(at => road.calls[at].stop)
+  sketches = [one] + others
 
-  // Most weeks have a trip that's too short, so without this we'd test little but refusals.
-  trips = ([one] + others)
+  // Only its last stop, which may be closed, keeps each of these running at midnight.
+  last_buses = sketches.map(sketch => {
+    trip("A E B F C D", [1435, 1436, 1437, 1438, 1439, 1440], week[sketch.day])
+  })
+
+  closed = closed_at.map(at => closable[at])
+
+  // Many weeks have a trip that's too short, so without this we'd mostly test refusals.
+  trips = sketches
     .flat_map(sketch => sketch.trips())
     .filter(other => allows_short_trips or not without_stops([other], closed).is_empty())
-  expect_fit_matches_model(trips + [road], request, closed)
+  expect_fit_matches_model(trips + last_buses, request, closed)
 }
