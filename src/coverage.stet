@@ -32,7 +32,7 @@ pub Misfit is Shown {
 // from a period that was found to fit and a longer one that was found not to.
 pub fn Coverage.find(trips: [Trip], closed: Set<Text>, wanted: Period, max_bytes: Int) -> Coverage {
   proved require every trip in trips { is_dated_by(trip, time.epoch_day(wanted.last)) }
-  claim if succeeds { result.is_full(trips, wanted, max_bytes) }
+  claim if succeeds { result.is_full(trips, closed, wanted, max_bytes) }
 
   var long_size = measure(trips, closed, wanted)
   if long_size <= max_bytes { return Coverage { period: wanted, next_size: none } }
@@ -44,7 +44,7 @@ pub fn Coverage.find(trips: [Trip], closed: Set<Text>, wanted: Period, max_bytes
   var short = 0, long = periods.size - 1
   while long - short > 1 {
     invariant 0 <= short < long < periods.size
-    invariant long_size > max_bytes and was_measured(trips, periods[long], long_size)
+    invariant long_size > max_bytes and was_measured(trips, closed, periods[long], long_size)
 
     guess = (short + long) / 2
     size = measure(trips, closed, periods[guess])

@@ -2,29 +2,40 @@
 part of coverage
 
 // It has all of the wanted dates, or else the pack with one more was found to be too large.
-pub spec fn Coverage.is_full(self, trips: [Trip], wanted: Period, max_bytes: Int) -> Bool {
+pub spec fn Coverage.is_full(
+  self,
+  trips: [Trip],
+  closed: Set<Text>,
+  wanted: Period,
+  max_bytes: Int,
+) -> Bool {
   match @next_size {
     none => @period == wanted
     some(size) => {
       @period.first == wanted.first
         and @period.last < wanted.last
-        and was_too_large(trips, wanted, max_bytes)
-        and was_measured(trips, with_next_date(@period), size)
+        and was_too_large(trips, closed, wanted, max_bytes)
+        and was_measured(trips, closed, with_next_date(@period), size)
         and size > max_bytes
     }
   }
 }
 
-spec fn was_measured(trips: [Trip], period: Period, size: Int) -> Bool {
+spec fn was_measured(trips: [Trip], closed: Set<Text>, period: Period, size: Int) -> Bool {
   any pack_size(packed) returned found {
-    packed == selection.trips_in(trips, period) and found == size
+    are_packed_for(packed, trips, closed, period) and found == size
   }
 }
 
-spec fn was_too_large(trips: [Trip], period: Period, max_bytes: Int) -> Bool {
+spec fn was_too_large(trips: [Trip], closed: Set<Text>, period: Period, max_bytes: Int) -> Bool {
   any pack_size(packed) returned size {
-    packed == selection.trips_in(trips, period) and size > max_bytes
+    are_packed_for(packed, trips, closed, period) and size > max_bytes
   }
+}
+
+spec fn are_packed_for(packed: [Trip], trips: [Trip], closed: Set<Text>, period: Period) -> Bool {
+  covered = selection.trips_in(trips, period)
+  closures.are_open_parts(packed, closures.long_enough(covered, closed), closed)
 }
 
 spec fn with_next_date(period: Period) -> Period {

@@ -87,6 +87,17 @@ claim before io.save(_, _) {
   }
 }
 
+// None of them calls at a closed stop.
+claim before io.save(_, _) {
+  every cli.read<Command>(_, _, _, _, _) returned command {
+    if command is :fit(_, _, options) {
+      last Legacy.write(trips) returned _ and every trip in trips {
+        every call in trip.calls { not options.closed.has(call.stop) }
+      }
+    }
+  }
+}
+
 // A pack is synced as it's saved, and there's no other way to change a file.
 claim before io.save(_, _, is_durable) { is_durable }
 claim never uses files except [files.read, io.save]

@@ -43,7 +43,7 @@ spec fn are_trips_of(trips: [Trip], source: Path) -> Bool {
 }
 
 // These are the file's trips on the chosen lines, and with `--from`, for the dates that were
-// chosen.
+// chosen. They lack only their calls at closed stops.
 spec fn were_asked_for(trips: [Trip], source: Path, options: FitOptions) -> Bool {
   last choose_trips(all_trips, _) returned choice
     and are_trips_of(all_trips, source)
@@ -58,16 +58,20 @@ spec fn is_choice(
   options: FitOptions,
 ) -> Bool {
   chosen = selection.trips_on(all_trips, options.lines)
-  selection.has_lines(all_trips, options.lines) and match options.from {
-    none => covered is none and trips == chosen
-    some(from) => {
-      covered is some(found)
-        and trips == selection.trips_in(chosen, found.period)
-        and last Period.rest_of(_, _) returned wanted
-        and wanted.is_rest_of(all_trips, from)
-        and found.is_full(chosen, wanted, options.max_bytes)
+  selection.has_lines(all_trips, options.lines)
+    and closures.has_stops(all_trips, options.closed)
+    and last closures.stops_named(_, _) returned closed
+    and closures.is_set_of(closed, options.closed)
+    and match options.from {
+      none => covered is none and closures.are_open_parts(trips, chosen, closed)
+      some(from) => {
+        covered is some(found)
+          and closures.are_open_parts(trips, selection.trips_in(chosen, found.period), closed)
+          and last Period.rest_of(_, _) returned wanted
+          and wanted.is_rest_of(all_trips, from)
+          and found.is_full(chosen, closed, wanted, options.max_bytes)
+      }
     }
-  }
 }
 
 spec fn were_compared(old_pack: cli.File, new_pack: cli.File) -> Bool {
