@@ -43,6 +43,7 @@ pub fn Coverage.find(trips: [Trip], closed: Set<Text>, wanted: Period, max_bytes
 
   var short = 0, long = periods.size - 1
   while long - short > 1 {
+    // The two never meet, so they end up as neighbors.
     invariant 0 <= short < long < periods.size
     invariant long_size > max_bytes and was_measured(trips, closed, periods[long], long_size)
 
