@@ -50,7 +50,7 @@ to 314 KB, and `write` takes about 6 seconds and 400 MB of memory. `compare` lis
 full, so its memory follows the timetable's size, however small the packs are.
 
 ## Fitting a vehicle's memory
-    stoppack fit TIMETABLE PACK --max-bytes N [--line NAME]... [--from DATE]
+    stoppack fit TIMETABLE PACK --max-bytes N [--line NAME]... [--from DATE] [--closed STOP]...
 
 `fit` saves the pack that `write` would for part of a timetable, in at most N bytes. Each `--line`
 chooses a line by its exact name, and with none, all are chosen. Without `--from`, the pack has all
@@ -59,7 +59,7 @@ of those lines' trips.
 With `--from`, every day has to be a date, written YYYY-MM-DD. The pack covers whole service days
 from DATE through the timetable's final date, or else to a date that fits where one more wouldn't.
 It also has the earlier days' trips that reach their last stop at or after the midnight that begins
-DATE. Those stay whole, on their own service days.
+DATE. Those keep their calls from before midnight, and their own service days.
 
     $ out/stoppack fit dated.csv bus.pack --max-bytes 150 --line 55 --line 55N --from 2027-01-01
     Both packs have the same trips, and the same 11 departures at 3 stops.
@@ -67,19 +67,27 @@ DATE. Those stay whole, on their own service days.
     Covers 2027-01-01 to 2027-01-03.
     Covering 2027-01-04 too would take 161 bytes.
 
-It refuses, and leaves any earlier pack alone, if:
+Each `--closed` names a stop that buses drive past, by its exact name. Every call there is left out
+of the pack, so a trip starts at its first open stop, and ends at its last, which becomes its
+destination. Trips are chosen first, so one is still running even if it's only bound for a closed
+stop. All sizes and counts are those of the pack without the closed stops.
+
+`fit` refuses, and leaves any earlier pack alone, if:
 - The pack doesn't fit, and with `--from`, nor does DATE alone. It gives the bytes that are needed.
-- The timetable lacks a chosen line, or has a bad row on any line.
+- The timetable lacks a chosen line or a closed stop. A stop on any line or date counts.
+- The timetable has a bad row, on any line and at any stop.
 - With `--from`, a day isn't a real date, or DATE is outside the dates of the whole timetable.
 - The pack would have no trips.
+- One of the pack's trips would have fewer than two calls at open stops. It names that trip.
 
 For the year of dates in test/year.sh, `fit` takes about twice as long as `write`. It tries about
 ten packs, so it's slower where factoring is: six times as long with 1,000 different route lengths.
 
 ## What's proved
 The claims about the whole program are at the top of src/main.stet. They're stated in terms of
-descriptions that never run: src/timetable_rows.stet for the CSV, src/format.stet for a pack, and
-src/selection_rules.stet for the trips that `fit` chooses.
+descriptions that never run: src/timetable_rows.stet for the CSV, src/format.stet for a pack,
+src/selection_rules.stet for the trips that `fit` chooses, and src/closures_rules.stet for what's
+left of them when stops are closed.
 
 - **A timetable that's accepted is read exactly.** Each id makes one trip, from all of its rows in
   their order, with their day, line, stops, boarding rules and times. 24:10 stays minute 1,450 of
@@ -101,13 +109,17 @@ src/selection_rules.stet for the trips that `fit` chooses.
   about whether those answers are right.
 - **`fit` saves and compares as `write` does, with just the chosen trips.** Those are all of the
   chosen lines' trips, or with `--from`, all that belong to the dates it settled on, including those
-  still running from before. Each is whole, and no bus of those lines that calls anywhere during
-  those dates is left out.
+  still running from before. No bus of those lines that calls anywhere during those dates is left
+  out.
+- **Each of those trips loses its calls at closed stops, and nothing else.** None calls at a closed
+  stop. Each keeps its line and service day, and its other calls in order, with their minutes and
+  boarding rules.
 - **A pack that `fit` saves is never over N bytes.** That's because it checks the size on every run.
 - **`fit` only stops before the final date if it has measured two packs as too large:** the one
-  through the final date, and the one with one more date.
-- **`fit` saves nothing for an unknown line,** or with `--from`, for a day that isn't a date or a
-  DATE outside the timetable's.
+  through the final date, and the one with one more date. Both are without the closed stops, and
+  without any trip that has fewer than two open calls.
+- **`fit` saves nothing for an unknown line or stop,** or with `--from`, for a day that isn't a date
+  or a DATE outside the timetable's.
 - **Only the file that was asked for is saved,** and only by `write`, `fit` or `write-old`. None
   saves a pack for no trips, or without first finding that the file isn't the timetable.
 - **A run that saves a pack prints no message to standard output,** where the pack may be going.
