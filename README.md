@@ -46,8 +46,9 @@ Two kinds of bad export can look just like a valid one, and are read as if they 
   if the second starts no earlier than the first ends.
 
 The made-up city in test/city.sh has 97,200 trips in 3 million rows. Its pack shrinks from 10.5 MB
-to 314 KB, and `write` takes about 6 seconds and 400 MB of memory. `compare` lists every trip in
-full, so its memory follows the timetable's size, however small the packs are.
+to 314 KB, and `write` takes about 6 seconds and 1 GB of memory, most of it in the Go code's own
+process. Memory grows with the rows: 35 million took 16 GB. `compare` lists every trip in full, so
+its memory follows the timetable's size too, however small the packs are.
 
 ## Fitting a vehicle's memory
     stoppack fit TIMETABLE PACK --max-bytes N [--line NAME]... [--from DATE] [--closed STOP]...
@@ -93,45 +94,45 @@ left of them when stops are closed.
   their order, with their day, line, stops, boarding rules and times. 24:10 stays minute 1,450 of
   its own service day. No column is missing, and no id or name is empty. The proof starts at the
   file's text, and takes the csv library's word for where its cells are.
-- **The factored bytes have exactly the timetable's trips.** Read as FORMAT.md says, they list each
-  trip as often as the timetable does, with its own stops, minutes, line, service day and boarding
-  rules, and list no other trip. The reader in this proof is src/format.stet, and not the Go one.
-- **Those bytes keep the format's limits.** The header, the checksum and the order of names are
-  right, every index and offset is in range, no series is empty, and no trip runs past minute
-  65,535.
-- **`write` saves those bytes, unless the old writer's are fewer.** Then it saves the old writer's.
-  So a new pack is never larger than the old one.
-- **`write` can't skip the comparison.** The old writer is given all of the timetable's trips.
-  Before either its bytes or the factored ones are saved, the two have been compared with each
-  other, with no difference found.
-- **No difference means that the old reader gave the same answers for both packs:** the same trips,
-  and the same departures at every stop that either names, each equally often. Nothing is proved
-  about whether those answers are right.
+- **The factored pack has exactly the timetable's trips.** That's the pack in which trips share
+  their parts. Read as FORMAT.md says, it lists each trip as often as the timetable does, with its
+  own stops, minutes, line, service day and boarding rules, and lists no other trip.
+- **It keeps the format's limits.** The header, the checksum and the order of names are right, every
+  index and offset is in range, no series is empty, and no trip runs past minute 65,535.
+- **`write` saves the factored pack, unless the old writer's is smaller.** Then it saves the old
+  writer's. So a new pack is never larger than the old one.
+- **`write` can't skip the comparison.** The old writer is given all of the timetable's trips, and
+  nothing is saved unless the old reader gives the same answers for both packs: the same trips, and
+  the same departures at every stop that either names, each equally often.
 - **`fit` saves and compares as `write` does, with just the chosen trips.** Those are all of the
-  chosen lines' trips, or with `--from`, all that belong to the dates it settled on, including those
+  chosen lines' trips, or with `--from`, all that belong to the dates it covers, including those
   still running from before. No bus of those lines that calls anywhere during those dates is left
   out.
-- **Each of those trips loses its calls at closed stops, and nothing else.** None calls at a closed
-  stop. Each keeps its line and service day, and its other calls in order, with their minutes and
-  boarding rules.
+- **Each of those trips loses its calls at closed stops, and nothing else.** It keeps its line and
+  service day, and its other calls in order, with their minutes and boarding rules.
 - **A pack that `fit` saves is never over N bytes.** That's because it checks the size on every run.
-- **`fit` only stops before the final date if it has measured two packs as too large:** the one
-  through the final date, and the one with one more date. Both are without the closed stops, and
-  without any trip that has fewer than two open calls.
+- **`fit` covers every date from DATE on, unless it has measured that as too large.** If it ends
+  earlier, it has also measured one more date as too large. That it measures correctly is only
+  tested.
 - **`fit` saves nothing for an unknown line or stop,** or with `--from`, for a day that isn't a date
   or a DATE outside the timetable's.
 - **Only the file that was asked for is saved,** and only by `write`, `fit` or `write-old`. None
-  saves a pack for no trips, or without first finding that the file isn't the timetable.
+  saves a pack with no trips, and each first checks that the file isn't the timetable.
 - **A run that saves a pack prints no message to standard output,** where the pack may be going.
-- **The exit code 0 means that `write`, `fit` or `write-old` saved its pack,** or that `compare`
-  found no difference between the two files that it was given.
+- **If `write`, `fit` or `write-old` exits with 0, it saved its pack.** If `compare` does, the old
+  reader gave the same answers for both files. The exception is `-h` or `--help`, which prints the
+  help and exits with 0.
 
-These say what can't go wrong when a command goes ahead. They don't say that it will, or rule out a
-panic. They rely on the claims of Stet's own libraries.
+Nothing is proved about the Go code. So the rules about a pack's trips are proved for the factored
+pack as FORMAT.md describes it. That the vehicles' reader reads it that way is only tested, and so
+is what's in the old writer's pack, even when that's the one that `write` or `fit` saves.
+
+These rules say what can't go wrong when a command goes ahead. They don't say that it will, or rule
+out a panic. They rely on the claims of Stet's own libraries.
 
 ## What's checked on every run
-- `write` and `fit` check that the old reader opens the factored bytes, and gets the same departures
-  and trips from them as from the old writer's.
+- `write` and `fit` check that the old reader opens the factored pack, and gets the same departures
+  and trips from it as from the old writer's.
 - A trip that comes back from Go has to have two or more stops, and not go back in time.
 
 ## What's only tested
@@ -141,6 +142,6 @@ panic. They rely on the claims of Stet's own libraries.
 - That `fit` refuses only when it should, that the sizes it measures are those of the packs it would
   save, and that its pack matches `write`'s byte for byte.
 - That a name of only spaces is refused.
-- What the messages say, and the list from `departures`.
+- What the messages say, including the dates in `Covers`, and the list from `departures`.
 - That factoring makes a pack smaller. It may not be the smallest possible.
 - That a crash or a failing disk leaves the earlier pack or the new one, and never part of one.
