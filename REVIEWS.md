@@ -37,3 +37,39 @@ was too low, and there are some gaps for the owner to decide.
 5. **An export that's cut off, or reuses an id, gives wrong destinations with no warning.** The
    owner has accepted both. README.md doesn't give one form of it: if `trip` is the last column, a
    cut from 12 to 1 can move the last call to trip 1.
+
+## 2027-01-07, a second review, at 83d7b04
+**No bug was found.** This one looked where the first didn't.
+
+### What was tried, on the built program or a release
+- `compare` on 1,500 drawn pairs, with one pack of each from a separate writer that uses far
+  offsets, unused names, empty groups and minute 65,535. Of those, 1,117 differed by one boarding
+  rule, arrival, stop, service day, or lost, doubled or split trip. All the reports matched a model.
+- The command line: options in any order, empty and repeated values, odd and huge sizes, and stops
+  named `help`, `-h`, `--` and `B,C`.
+- Text: a byte-order mark, UTF-16, Latin-1, invisible names, terminal escapes in names and refusals,
+  a 20 MB name, and line numbers after blank lines and cells with line breaks.
+- A run that's disturbed: signals, the Go process killed or paused for a minute, the timetable
+  replaced, pipes that stall for 40 seconds, and closed or full output. A saved pack was always
+  whole, and a run that was killed left the earlier one.
+- Speed: 500,000 twin buses, 300,000 irregular starts, 2,000 `--line` options, and a year with
+  nearly all its trips on the first two dates. `fit` took at most four times as long as `write`.
+
+### For the owner to decide
+None of these goes against a ticket, README.md or NOTES.md.
+1. **`Covers` can promise weeks in which the chosen line has no buses.** If line 7's rows end on
+   2027-01-10 and line 8's on 2027-02-07, `--line 7 --from 2027-01-10` says "Covers 2027-01-10 to
+   2027-02-07". A depot can't tell that the export of its line ended early.
+2. **Last night's bus gets a pack past the refusal for having no trips.** Let line 7's only trip be
+   A 23:40, B 23:50, C 24:00 on 2027-01-10, and let line 8 run on the 12th. With `--line 7 --from
+   2027-01-11`, the earlier pack is replaced by one with no departure on any date that it covers.
+   With C at 23:59, `fit` refuses.
+3. **A pack can replace another timetable.** In a folder with feb.csv and jan.csv, `write *.csv`
+   overwrites jan.csv, and exits with 0.
+4. **A repeated `--max-bytes` or `--from` silently takes the last value,** so `--max-bytes 100
+   --max-bytes 999` saves 133 bytes for examples/line55.csv.
+5. **A stop that's spelled two ways is only half closed.** If some rows write Töölö with ö as one
+   character, and others as o and a combining mark, `--closed Töölö` succeeds, and `departures`
+   still shows a bus "to Töölö".
+6. **A pack can't go to a named pipe, or to `>(command)`,** though it can be piped from /dev/stdout.
+   Both are refused with a clear message.
