@@ -9,6 +9,9 @@ import ./writers
 
 const line55: Str = embed "../examples/line55.csv"
 
+// It begins as a pack does, so a command that went ahead would replace it.
+const earlier_pack = "BSTP earlier"
+
 const from_kumpula = """
   friday 06:36 line 55 to Koskela
   friday 07:13 line 55 to Koskela
@@ -47,10 +50,10 @@ test "a bad timetable leaves the pack that was there" with scenarios {
   )
   with_tool(() => {
     write_file("bad.csv", text)
-    write_file("out.pack", "earlier")
+    write_file("out.pack", earlier_pack)
     expect run_command("{each("write", "write-old", "fit --max-bytes 999")} bad.csv out.pack")
       == refusal("bad.csv", "{reason}")
-    expect read_file("out.pack") == "earlier"
+    expect read_file("out.pack") == earlier_pack
   })
 }
 
@@ -69,6 +72,22 @@ test "the wrong file is refused" with scenarios {
     expect run_command("{each("write", "write-old", "fit --max-bytes 999")} in.csv ./in.csv")
       == refusal("./in.csv", "the pack would replace the timetable")
     expect run_command("departures in.csv A") == refusal("in.csv", "it isn't a timetable pack")
+  })
+}
+
+test "a pack doesn't replace another timetable" with scenarios {
+  january = csv_text([trip("A B", [480, 485], "2027-01-11", "7")])
+  command = each("write", "write-old", "fit --max-bytes 999")
+  with_tool(() => {
+    write_file("feb.csv", csv_text([trip("A B", [420, 425], "2027-02-01", "7")]))
+    write_file("jan.csv", january)
+    expect run_command("{command} feb.csv jan.csv")
+      == refusal("jan.csv", "it isn't a pack, so it wasn't replaced")
+    expect read_file("jan.csv") == january
+
+    write_file("empty.pack", "")
+    expect run_command("{command} jan.csv empty.pack").exit_code == 0
+    expect run_command("departures empty.pack A").stdout == "2027-01-11 08:00 line 7 to B\n"
   })
 }
 
@@ -139,14 +158,14 @@ test "a pack that differs from the old writer's isn't saved" with scenarios {
   Legacy.write.answer_next(Legacy.write([trip("A B", [0, 6])]))
   with_tool(() => {
     write_file("in.csv", csv_text([trip("A B", [0, 5])]))
-    write_file("out.pack", "earlier")
+    write_file("out.pack", earlier_pack)
     expect run_command("write in.csv out.pack") == CommandResult {
       exit_code: 1,
       stdout: "+ trip: weekday line 55, A 00:00, B 00:05\n- trip: weekday line 55, A 00:00, B 00:06\n",
       stderr: "stoppack: the new pack differs from the old writer's, so it wasn't saved\n",
     }
 
-    expect read_file("out.pack") == "earlier"
+    expect read_file("out.pack") == earlier_pack
   })
 }
 
@@ -155,9 +174,9 @@ test "the old writer's pack isn't saved when it's smaller for having lost a trip
   Legacy.write.answer_next(Legacy.write(trips[..each(1, 0)]))
   with_tool(() => {
     write_file("in.csv", csv_text(trips))
-    write_file("out.pack", "earlier")
+    write_file("out.pack", earlier_pack)
     expect run_command("{each("write", "fit --max-bytes 999")} in.csv out.pack").exit_code == 1
-    expect read_file("out.pack") == "earlier"
+    expect read_file("out.pack") == earlier_pack
   })
 }
 
@@ -184,10 +203,10 @@ test "two commands at once act as if one ran after the other" (
 
 // Runs `fit` on in.csv, which has to refuse for this reason, and leave the earlier pack alone.
 fn expect_fit_refuses(options: Str, reason: Str) {
-  write_file("kept.pack", "earlier")
+  write_file("kept.pack", earlier_pack)
   expect run_command("fit in.csv kept.pack {options}")
     == CommandResult { exit_code: 2, stderr: "stoppack: {reason}\n" }
-  expect read_file("kept.pack") == "earlier"
+  expect read_file("kept.pack") == earlier_pack
 }
 
 test "fit does what write does, if no line is chosen and the pack just fits" with scenarios {
@@ -523,7 +542,7 @@ fn expect_fit_matches_model(trips: [Trip], request: FitRequest, closed: [Text]) 
   })
 
   with_trips(trips, () => {
-    write_file("out.pack", "earlier")
+    write_file("out.pack", earlier_pack)
     lines = if is_one_line { "--line {trips[0].line}" } else { "" }
     stops = closed.map(stop => "--closed {stop}").join(" ")
     fitted =
@@ -537,7 +556,7 @@ fn expect_fit_matches_model(trips: [Trip], request: FitRequest, closed: [Text]) 
       expect valid_ends.is_empty()
         or trips_during(chosen, first, valid_ends[0]).is_empty()
         or would_lose_trip
-      expect fitted.exit_code == 2 and read_file("out.pack") == "earlier"
+      expect fitted.exit_code == 2 and read_file("out.pack") == earlier_pack
       return
     }
 
