@@ -63,6 +63,9 @@ claim before io.save(path, _) {
   }
 }
 
+// A save destroys nothing but a pack. There's only one, so it can't hide what the file held.
+claim before io.save(path, _) { has_only_a_pack_to_lose(path) and not io.save called }
+
 // `write-old` saves the old writer's bytes, and the others the factored ones, unless they're more.
 claim before io.save(_, saved) {
   if is_write_old() { is_old_pack(saved) } else { is_new_pack(saved) }

@@ -7,6 +7,20 @@ spec fn is_target(path: Path, source: Path, target: Path) -> Bool {
     and any io.is_same_file(first, second) returned false { first == source and second == path }
 }
 
+// The path leads to nothing whose bytes a save could replace, or else what was read there shows
+// that it's empty or a pack. That's false of a file that wasn't read, which might hold anything.
+spec fn has_only_a_pack_to_lose(path: Path) -> Bool {
+  has_no_contents(path) or every contents: List<u8> {
+    if io.holds(path.display(), contents) { contents.size == 0 or contents.starts_with("BSTP") }
+  }
+}
+
+spec fn has_no_contents(path: Path) -> Bool {
+  last io.stat(looked_at) returned found
+    and looked_at == path
+    and if found is some(stat) { stat.kind is :folder | :pipe | :socket | :char_device }
+}
+
 spec fn is_write_old() -> Bool {
   any cli.read<Command>(_, _, _, _, _) returned command { command is :write_old(_, _) }
 }
