@@ -21,6 +21,7 @@
 8. A pack that `fit` saves is never over `--max-bytes`.
 9. No trip in a saved pack calls at a closed stop.
 10. Closing a stop changes no minute, service day or boarding rule at any other stop.
+11. Saving a pack never destroys the contents of a file that isn't a pack.
 
 ## Other rules
 - Two trips that are alike in every way are two buses, so both are kept.
@@ -36,7 +37,8 @@
 - If the trips have nothing in common, the new pack is the same size as the old writer's.
 - If sharing would make a pack larger, `write` saves the old writer's bytes. The only known case
   needs a trip with over two million stops.
-- A pack replaces any file of that name, except the timetable that it's made from.
+- A pack never replaces the timetable that it's made from, even one that begins with `BSTP`.
+- /dev/stdout counts as the file that it's redirected to, so `>> jan.csv` is refused.
 - A control character in a name is printed as U+FFFD, or escaped in a refusal. The pack keeps it.
 - A pack from `fit` has the bytes that `write` would save for only its trips' rows.
 - One more date can make a pack smaller, if it has a route that earlier ones are parts of. So

@@ -29,6 +29,10 @@ with 1. It exits with 2 for a wrong command line, a file that it can't use or a 
 and with 101 if its output was lost or it panicked. `write` and `fit` print their summaries to
 standard error, so the pack can go to /dev/stdout.
 
+`write`, `write-old` and `fit` replace a file only if it's empty or begins with `BSTP`, as even a
+damaged pack does. They refuse any other, and one that they can't read. A link counts as the file
+that it leads to.
+
 A timetable is a CSV file in UTF-8, with a row for each stop of each trip, in the order of travel:
 
 | Column | Contents |

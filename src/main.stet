@@ -186,7 +186,7 @@ fn save_checked(target: Path, old_file: [u8], factored: [u8]) -> Outcome {
   }
 
   new_file = writers.smaller_file(old_file, factored)
-  io.save(target, new_file)
+  save_pack(target, new_file)
   for line in compared.report() { io.print_error(line) }
   (old_size, new_size) = (old_file.size.with_commas(), new_file.size.with_commas())
   io.print_error("Wrote {new_size} bytes, where the old writer takes {old_size}.")
@@ -203,7 +203,7 @@ fn compare_written(old_file: [u8], new_file: [u8]) -> Comparison {
 
 fn write_old(source: Path, target: Path) {
   refuse_to_overwrite(source, target)
-  io.save(target, Legacy.write(read_timetable(source)))
+  save_pack(target, Legacy.write(read_timetable(source)))
 }
 
 fn compare(old_path: Path, new_path: Path) -> Outcome {
@@ -245,6 +245,28 @@ fn refuse_to_overwrite(source: Path, target: Path) {
   if io.is_same_file(source, target) {
     fail BadFile { path: target, reason: "the pack would replace the timetable" }
   }
+}
+
+// This looks at the target last, since an export may have arrived there while the pack was made.
+fn save_pack(target: Path, pack: [u8]) {
+  if not is_replaceable(target) {
+    fail BadFile { path: target, reason: "it isn't a pack, so it wasn't replaced" }
+  }
+
+  io.save(target, pack)
+}
+
+const pack_signature = "BSTP"
+
+fn is_replaceable(path: Path) -> Bool {
+  stat = io.stat(path) else return true
+
+  // Reading one of these could wait forever. A save either sends the pack on, or is refused.
+  if stat.kind is :folder | :pipe | :socket | :char_device { return true }
+
+  // A disk's stated size is 0, so only a read shows that a file is empty.
+  file = io.open(path)
+  file.read_exact(0, 1) is none or file.read_exact(0, pack_signature.size) == pack_signature.bytes
 }
 
 fn read_timetable(path: Path) -> List<Trip> {

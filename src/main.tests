@@ -1,7 +1,8 @@
 // These tests run the real main on a simulated machine, with the real Go code.
+import file_details
 import server/scenarios {
-  CommandResult, check_all_or_nothing, check_concurrent, read_file, read_file_bytes, run_command,
-  write_file,
+  CommandResult, check_all_or_nothing, check_concurrent, main_host, read_file, read_file_bytes,
+  run_command, write_file,
 }
 import ./samples { Few, Sketch, csv_header, csv_text, departures_from, sketched_trips, trip }
 import ./timetable { Call }
@@ -88,6 +89,42 @@ test "a pack doesn't replace another timetable" with scenarios {
     write_file("empty.pack", "")
     expect run_command("{command} jan.csv empty.pack").exit_code == 0
     expect run_command("departures empty.pack A").stdout == "2027-01-11 08:00 line 7 to B\n"
+  })
+}
+
+test "a file is replaced just if it's empty or begins as a pack does" with scenarios {
+  (contents, is_replaced) = each(
+    ("", true),
+    ("BSTP", true),
+    ("BSTP\x02 and then anything", true),
+    ("\n", false),
+    ("BST", false),
+    ("BSTQ\x01", false),
+    ("bstp\x01", false),
+    (" BSTP\x01", false),
+  )
+  command = each("write", "write-old", "fit --max-bytes 999")
+  with_tool(() => {
+    write_file("out.pack", contents)
+    ended = run_command("{command} in.csv out.pack")
+    if is_replaced {
+      expect ended.exit_code == 0 and ended == run_command("{command} in.csv fresh.pack")
+      expect read_file_bytes("out.pack") == read_file_bytes("fresh.pack")
+    } else {
+      expect ended == refusal("out.pack", "it isn't a pack, so it wasn't replaced")
+      expect read_file("out.pack") == contents
+    }
+  })
+}
+
+test "a file that can be written but not read isn't replaced" with scenarios {
+  contents = each("", earlier_pack, line55)
+  with_tool(() => {
+    write_file("out.pack", contents)
+    main_host().run_function(() => file_details.chmod("out.pack", 0o200))
+    expect run_command("{each("write", "write-old", "fit --max-bytes 999")} in.csv out.pack")
+      == refusal("out.pack", "access is denied")
+    expect read_file("out.pack") == contents
   })
 }
 
