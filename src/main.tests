@@ -374,6 +374,26 @@ test "fit says why it can't start from a date" with scenarios {
   })
 }
 
+test "fit refuses a pack with only last night's buses" with scenarios {
+  trips = [
+    trip("A B C", [1430, 1445, 1455], "2027-01-10", "7"),
+    trip("C D", [420, 425], "2027-01-12", "8"),
+  ]
+  with_trips(trips, () => {
+    expect_fit_refuses(
+      "--max-bytes 999 --line 7 --from 2027-01-11",
+      "the pack for 2027-01-11 to 2027-01-12 would have no trips",
+    )
+    expect_fit_refuses(
+      "--max-bytes 82 --from 2027-01-11",
+      "the pack for 2027-01-11 to 2027-01-11 would have no trips. "
+        + "Covering 2027-01-12 too would take 83 bytes.",
+    )
+    expect run_command("fit in.csv out.pack --max-bytes 83 --from 2027-01-11").exit_code == 0
+    expect run_command("departures out.pack B").stdout == "2027-01-10 24:05 line 7 to C\n"
+  })
+}
+
 test "fit names a day that isn't a date, even on a line that wasn't chosen" with scenarios {
   trips = [trip("A B", [420, 425], "2027-02-28", "55"), trip("B D", [480, 490], "2027-02-29", "7")]
   (from, bad) = each(("2027-02-28", "2027-02-29"), ("2027-2-28", "2027-2-28"))
