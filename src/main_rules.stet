@@ -57,7 +57,7 @@ spec fn are_trips_of(trips: [Trip], source: Path) -> Bool {
 }
 
 // These are the file's trips on the chosen lines, and with `--from`, for the dates that were
-// chosen. They lack only their calls at closed stops.
+// chosen, one of which is a trip's own service day. They lack only their calls at closed stops.
 spec fn were_asked_for(trips: [Trip], source: Path, options: FitOptions) -> Bool {
   last choose_trips(all_trips, _) returned choice
     and are_trips_of(all_trips, source)
@@ -81,6 +81,7 @@ spec fn is_choice(
       some(from) => {
         covered is some(found)
           and closures.are_open_parts(trips, selection.trips_in(chosen, found.period), closed)
+          and selection.has_service_in(trips, found.period)
           and last Period.rest_of(_, _) returned wanted
           and wanted.is_rest_of(all_trips, from)
           and found.is_full(chosen, closed, wanted, options.max_bytes)

@@ -22,6 +22,12 @@ pub spec fn belongs_in(trip: Trip, period: Period) -> Bool {
   trip.calls.last() is some(arrival) and arrival.minute >= 1440 * days_before
 }
 
+pub spec fn has_service_in(trips: [Trip], period: Period) -> Bool {
+  any trip in trips {
+    time.parsed_date(trip.day) is some(date) and period.first <= date <= period.last
+  }
+}
+
 // Whether this minute of this service day falls on one of the period's dates, by the calendar.
 spec fn is_during(day: [u8], minute: Int, period: Period) -> Bool {
   date = time.parsed_date(day) else return false
