@@ -22,6 +22,7 @@
 9. No trip in a saved pack calls at a closed stop.
 10. Closing a stop changes no minute, service day or boarding rule at any other stop.
 11. Saving a pack never destroys the contents of a file that isn't a pack.
+12. A pack saved with `--from` has a trip whose service day is among the dates that it covers.
 
 ## Other rules
 - Two trips that are alike in every way are two buses, so both are kept.
@@ -45,7 +46,8 @@
   several dates may fit where the next one wouldn't. `fit` ends on one of them, which may not be the
   latest.
 - A line counts as the timetable's even if it has no trips on the covered dates.
-- If the dates that fit have no trips, `fit` refuses, and says what the next date would take.
+- If the dates that fit have no trips of their own, `fit` refuses, and gives those dates and any
+  note on the next one. If even last night's buses don't fit, it gives their size instead.
 - A line or stop whose name looks like an option is given as in `--line=-X` or `--closed=-X`.
 - Two calls at one stop are both kept when all that was between them is closed. So with B closed,
   the loop A, B, A still runs from A to A.

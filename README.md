@@ -82,7 +82,7 @@ stop. All sizes and counts are those of the pack without the closed stops.
 - The timetable lacks a chosen line or a closed stop. A stop on any line or date counts.
 - The timetable has a bad row, on any line and at any stop.
 - With `--from`, a day isn't a real date, or DATE is outside the dates of the whole timetable.
-- The pack would have no trips.
+- The pack would have no trips, or only those still running from before DATE.
 - One of the pack's trips would have fewer than two calls at open stops. It names that trip.
 
 For the year of dates in test/year.sh, `fit` takes about twice as long as `write`. It tries about

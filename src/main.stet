@@ -171,7 +171,7 @@ fn choose_trips(take all_trips: List<Trip>, options: FitOptions) -> (List<Trip>,
 
   // Trips are chosen while they're whole, since one may still be running only to a closed stop.
   trips = closures.skip_stops(found.period.covered(chosen), closed)
-  if trips.is_empty() { fail Misfit.no_trips(found) }
+  if not found.period.has_own_trip(trips) { fail Misfit.no_trips(found) }
   (trips, found)
 }
 

@@ -570,6 +570,10 @@ fn trips_during(trips: [Trip], first: Int, last: Int) -> List<Trip> {
   })
 }
 
+fn has_service(trips: [Trip], first: Int, last: Int) -> Bool {
+  trips.any(one => week[first..last + 1].has(one.day))
+}
+
 // The trips that keep two or more rows when those at the closed stops are deleted.
 fn without_stops(trips: [Trip], closed: [Text]) -> List<Trip> {
   trips.filter_map(one => {
@@ -611,7 +615,7 @@ fn expect_fit_matches_model(trips: [Trip], request: FitRequest, closed: [Text]) 
       })
 
       expect valid_ends.is_empty()
-        or trips_during(chosen, first, valid_ends[0]).is_empty()
+        or not has_service(chosen, first, valid_ends[0])
         or would_lose_trip
       expect fitted.exit_code == 2 and read_file("out.pack") == earlier_pack
       return
@@ -621,7 +625,7 @@ fn expect_fit_matches_model(trips: [Trip], request: FitRequest, closed: [Text]) 
       else panic("fit ended on a wrong date")
     covered = trips_during(chosen, first, last)
     served = without_stops(covered, closed)
-    expect served.size == covered.size
+    expect served.size == covered.size and has_service(served, first, last)
 
     write_file("part.csv", csv_text(served))
     var summary = run_command("write part.csv part.pack").stderr

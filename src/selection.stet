@@ -72,6 +72,11 @@ fn Period.covers(self, trip: Trip) -> Bool {
   date <= @last and arrival >= time.days_between(date, @first) * minutes_per_day
 }
 
+// A trip that's still running from before isn't the period's own.
+pub fn Period.has_own_trip(self, trips: [Trip]) -> Bool {
+  trips.any(trip => @first <= service_date(trip) <= @last)
+}
+
 pub fn service_date(trip: Trip) -> Date {
   Date.parse(trip.day) else panic("Period.rest_of has checked every day")
 }
