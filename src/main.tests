@@ -58,6 +58,25 @@ test "a bad timetable leaves the pack that was there" with scenarios {
   })
 }
 
+test "an export that repeats its rows is refused" with scenarios {
+  (text, line_number) = each(
+    (csv_text([trip("A A B B", [420, 420, 425, 425])]), 3),
+    (
+      "{csv_header}1,friday,7,A,07:00,yes\n2,friday,8,C,07:00,yes\n1,friday,7,A,7:00,yes\n"
+        + "2,friday,8,D,07:05,yes\n1,friday,7,B,07:05,yes\n",
+      4,
+    ),
+  )
+  with_tool(() => {
+    write_file("in.csv", text)
+    write_file("out.pack", earlier_pack)
+    expect run_command(
+      "{each("write", "write-old", "fit --max-bytes 999 --closed A")} in.csv out.pack"
+    ) == refusal("in.csv", "line {line_number}: the row repeats its trip's previous one")
+    expect read_file("out.pack") == earlier_pack
+  })
+}
+
 test "a wrong command line exits with 2, and saves nothing" with scenarios {
   arguments = each("write in.csv", "write in.csv out.pack extra", "pack in.csv out.pack")
   with_tool(() => {
