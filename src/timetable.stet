@@ -11,6 +11,12 @@ pub data Call { stop: Text, minute: Minute, can_board: Bool }
 pub data Trip { day: Text, line: Text, calls: List<Call> }
   where calls.size >= 2 and every i in 1..calls.size { calls[i - 1].minute <= calls[i].minute }
 
+// No call is the same as the one before it. This isn't a rule of Trip, since closing a stop can
+// bring two such calls together, and an existing pack may have them.
+pub spec fn has_no_repeats(calls: [Call]) -> Bool {
+  every at in 1..calls.size { calls[at] != calls[at - 1] }
+}
+
 // A trip, as it's seen from a stop that it leaves.
 pub data Departure { day: Text, minute: Minute, line: Text, destination: Text, can_board: Bool }
 

@@ -2,7 +2,7 @@
 part timetable_csv_lemmas
 
 import csv
-import ./timetable { Call, Trip }
+import ./timetable { Call, Trip, has_no_repeats }
 import ./timetable_rows { Cells, cells_of, describes, rows_of, rows_with, spell_trip, trip_ids }
 
 pub table Problem | message: LogLine {
@@ -26,6 +26,9 @@ type Draft { line_number: Int, day: Text, line: Text, calls: List<Call> = [] }
 // A trip's rows are in the order of its stops, but other trips' rows may come between them.
 pub fn parse(text: Str) -> List<Trip> {
   claim if succeeds { describes(text, result) }
+  claim if succeeds {
+    every trip in result { has_no_repeats(trip.calls) }
+  }
 
   drafts = read_drafts(text)
   var trips = List<Trip>()
