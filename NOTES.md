@@ -50,7 +50,8 @@
   note on the next one. If even last night's buses don't fit, it gives their size instead.
 - A line or stop whose name looks like an option is given as in `--line=-X` or `--closed=-X`.
 - Two calls at one stop are both kept when all that was between them is closed. So with B closed,
-  the loop A, B, A still runs from A to A.
+  the loop A, B, A still runs from A to A, even within one minute, where `write` would refuse the
+  same two rows as a repeat. An existing pack may repeat a call too.
 - A trip with fewer than two open calls takes no bytes while `fit` works out which dates fit, or in
   the size that it gives for the next date. If it's on a date that fits, `fit` refuses, and doesn't
   end the pack early to avoid it.

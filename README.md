@@ -43,6 +43,8 @@ A timetable is a CSV file in UTF-8, with a row for each stop of each trip, in th
 | time | HH:MM from the start of the service day, so ten past the next midnight is `24:10` |
 | boarding | `yes` or `no` |
 
+A row is refused if it has the same stop, minute and boarding as its own trip's previous row.
+
 Two kinds of bad export can look just like a valid one, and are read as if they were:
 - **One that's cut off.** If the cut is between rows, the later stops and trips are missing. If it's
   inside a name in the last cell, the name is shorter: H100 becomes H10.

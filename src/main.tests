@@ -516,6 +516,18 @@ test "more dates fit without a closed stop, and a bus that's bound for it is kep
   })
 }
 
+test "a pack may repeat a call, if it's an existing one or a stop between them is closed"
+    with scenarios {
+  board = CommandResult { stdout: "weekday 07:00 line 55 to C\n".repeat(2) }
+  existing = Legacy.write([trip("A A C", [420, 420, 425])])
+  with_trips([trip("A B A C", [420, 420, 420, 425])], () => {
+    write_file("old.pack", existing)
+    expect run_command("departures old.pack A") == board
+    expect run_command("fit in.csv new.pack --max-bytes 999 --closed B").exit_code == 0
+    expect run_command("compare old.pack new.pack").exit_code == 0
+  })
+}
+
 test "fit refuses a bad row at a closed stop" with scenarios {
   rows = "1,friday,55,A,07:00,yes\n1,friday,55,B,07:04,maybe\n1,friday,55,C,07:07,yes\n"
   with_tool(() => {

@@ -11,6 +11,7 @@ pub table Problem | message: LogLine {
   day_changes     | "the trip's earlier rows have another service day"
   line_changes    | "the trip's earlier rows have another line"
   goes_back       | "the trip goes back in time (after midnight, write 24:05 for 00:05)"
+  repeats         | "the row repeats its trip's previous one"
   one_stop        | "the trip has only one stop"
 }
 
@@ -126,6 +127,7 @@ fn Draft.add(edit self, row: Row) {
     @calls.last() is some(call)
       and @calls == old @calls + [call]
       and row.cells().spells(@day, @line, call)
+      and (old @calls).last() != call
   }
 
   minute = timetable.parse_time(row.time) else fail Problem.bad_time
@@ -134,7 +136,9 @@ fn Draft.add(edit self, row: Row) {
   if row.line != @line { fail Problem.line_changes }
   if @calls.last() is some(previous) and minute < previous.minute { fail Problem.goes_back }
 
-  @calls.push(Call { stop: row.stop, minute, can_board })
+  call = Call { stop: row.stop, minute, can_board }
+  if @calls.last() == call { fail Problem.repeats }
+  @calls.push(call)
 }
 
 fn Draft.finish(take self) -> Trip {

@@ -61,10 +61,30 @@ test "a bad row is refused with its line" {
     ("1,sun,55,B,00:03,yes", Problem.day_changes),
     ("1,sat,56,B,24:03,yes", Problem.line_changes),
     ("1,sat,55,B,00:03,yes", Problem.goes_back),
+    ("1,sat,55,A,23:58,yes", Problem.repeats),
     ("2,sat,55,B,24:03,yes", Problem.one_stop),
   )
   text = "{csv_header}1,sat,55,A,23:58,yes\n{row}\n1,sat,55,C,24:09,no\n"
   expect parse(text) fails BadRow { line_number: 3, problem: found } and found == problem
+}
+
+test "twin buses aren't repeats, nor are rows that differ only in stop, minute or boarding" {
+  rows = """
+    1,friday,7,A,07:00,yes
+    2,friday,7,A,07:00,yes
+    1,friday,7,B,07:05,yes
+    2,friday,7,B,07:05,yes
+    3,friday,8,A,08:00,yes
+    3,friday,8,B,08:00,yes
+    3,friday,8,A,08:00,yes
+    3,friday,8,A,08:02,yes
+    3,friday,8,C,08:06,no
+    3,friday,8,C,08:06,yes
+    3,friday,8,D,08:10,yes
+    """
+  twin = trip("A B", [420, 425], "friday", "7")
+  expect parse("{csv_header}{rows}")
+    == [twin, twin, trip("A B A A C! C D", [480, 480, 480, 482, 486, 486, 490], "friday", "8")]
 }
 
 test "a blank name or a missing column is refused" {

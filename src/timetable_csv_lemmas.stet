@@ -15,5 +15,6 @@ spec fn are_drafts_of(drafts: Map<Text, Draft>, rows: [Cells]) -> Bool {
   drafts.entry_list().map(entry => entry.key.bytes) == trip_ids(rows)
     and every id, draft in drafts {
       spell_trip(rows_with(rows, id), draft.day, draft.line, draft.calls)
+        and has_no_repeats(draft.calls)
     }
 }

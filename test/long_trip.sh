@@ -5,7 +5,7 @@ set -e
 
 awk 'BEGIN {
   print "trip,day,line,stop,time,boarding"
-  for (stop = 0; stop <= 2 ^ 21; stop++) print "1,friday,7,A,0:00,yes"
+  for (stop = 0; stop <= 2 ^ 21; stop++) printf "1,friday,7,%s,0:00,yes\n", stop % 2 ? "D" : "A"
   print "1,friday,7,A,0:01,yes"
   print "2,friday,7,B,0:00,yes"
   print "2,friday,7,C,0:01,yes"
