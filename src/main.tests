@@ -321,6 +321,22 @@ test "fit needs a size that's a whole number, and at least 1" with scenarios {
   })
 }
 
+test "fit refuses a second size or first date, even an equal one" with scenarios {
+  (options, repeated) = each(
+    ("--max-bytes 100 --max-bytes 999", "--max-bytes"),
+    ("--max-bytes 20 --max-bytes 999", "--max-bytes"),
+    ("--max-bytes=999 --line 55 --max-bytes 999", "--max-bytes"),
+    ("--max-bytes 999 --from 2027-01-01 --from 2027-01-02", "--from"),
+    ("--from 2027-01-01 --max-bytes 999 --from=2027-01-01", "--from"),
+  )
+  with_trips(new_year(), () => {
+    write_file("out.pack", earlier_pack)
+    refused = run_command("fit in.csv out.pack {options}")
+    expect refused.exit_code == 2 and refused.stderr.contains("{repeated} was given twice")
+    expect read_file("out.pack") == earlier_pack
+  })
+}
+
 fn new_year() -> List<Trip> {
   [
     trip("A B C", [1465, 1470, 1480], "2026-12-30", "55N"),
