@@ -80,6 +80,7 @@ destination. Trips are chosen first, so one is still running even if it's only b
 stop. All sizes and counts are those of the pack without the closed stops.
 
 `fit` refuses, and leaves any earlier pack alone, if:
+- `--max-bytes` or `--from` is given twice.
 - The pack doesn't fit, and with `--from`, nor does DATE alone. It gives the bytes that are needed.
 - The timetable lacks a chosen line or a closed stop. A stop on any line or date counts.
 - The timetable has a bad row, on any line and at any stop.

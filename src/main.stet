@@ -120,7 +120,7 @@ fn main() -> u8 {
   // The pack may be going to standard output, so a run that saves one prints nothing there.
   claim if io.save called { io.printed() == "".bytes }
 
-  command = cli.read<Command>("stoppack") catch e { return cli.report(e) }
+  command = cli.read<Command>("stoppack", reject_repeats: true) catch e { return cli.report(e) }
   outcome = run(command) catch e { return io.report(Outcome.failed.exit_code, "stoppack: {e}") }
   outcome.exit_code
 }
