@@ -587,6 +587,23 @@ test "a trip with too few open stops doesn't matter on a date that doesn't fit" 
   })
 }
 
+test "fit ends before a date with a short trip, however much room there is" with scenarios {
+  trips = [
+    trip("C D", [420, 425], "2027-01-10", "8"),
+    trip("C D", [420, 425], "2027-01-11", "8"),
+    trip("A B", [420, 425], "2027-01-11", "7"),
+    trip("C D", [420, 425], "2027-01-12", "8"),
+  ]
+  ending = "Covers 2027-01-10 to 2027-01-10.\nCovering 2027-01-11 too would leave a trip with "
+    + "fewer than two stops: 2027-01-11 07:00 line 7 from A.\n"
+  options = "--max-bytes {each(70, 69, 999)} --from 2027-01-10 --closed B"
+  with_trips(trips[..each(3, 4)], () => {
+    fitted = run_command("fit in.csv out.pack {options}")
+    expect fitted.exit_code == 0 and fitted.stdout == "" and fitted.stderr.ends_with(ending)
+    expect run_command("departures out.pack C").stdout == "2027-01-10 07:00 line 8 to D\n"
+  })
+}
+
 const week: List<Text> = [
   "2028-02-26", "2028-02-27", "2028-02-28", "2028-02-29", "2028-03-01", "2028-03-02", "2028-03-03",
 ]
