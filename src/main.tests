@@ -737,3 +737,34 @@ test "fit --closed saves what write would for just the open stops, or has a reas
     .filter(other => allows_short_trips or not without_stops([other], closed).is_empty())
   expect_fit_matches_model(trips + last_buses, request, closed)
 }
+
+// The size that `fit` says it would need, to save a pack at all or to cover one more date.
+fn quoted_size(message: Str) -> Int? {
+  rest = try (message.cut_text("alone needs ").1 else message.cut_text("would take ").1)
+  rest.cut(' ').0.replace(",", "").to_int()
+}
+
+test "more room never turns a saved pack into a refusal, and a quoted size covers its date" (
+  one: DatedSketch,
+  others: List<DatedSketch>,
+  closed_at: Few,
+) with scenarios {
+  // The first date can always be covered, so that there's a saved pack to lose.
+  opening = trip("A B C D", [420, 425, 430, 435], "2028-02-25")
+  trips = ([one] + others).flat_map(sketch => sketch.trips()) + [opening]
+  command = "fit in.csv out.pack --from {opening.day} --closed {closable[closed_at]} --max-bytes"
+  with_trips(trips, () => {
+    var message = run_command("{command} 1").stderr, covered = ""
+    while quoted_size(message) is some(size) {
+      fitted = run_command("{command} {size}")
+      expect fitted.exit_code == 0
+
+      message = fitted.stderr
+      covers = message.lines()[2]
+      expect covers.starts_with("Covers") and covers > covered
+      covered = covers
+    }
+
+    expect run_command("{command} {Int.max_value()}") == CommandResult { stderr: message }
+  })
+}
