@@ -1,10 +1,7 @@
 # Notes
 
 ## Open questions
-- **What should `fit` do with a trip that `--closed` leaves with one call, or none?** A pack can't
-  hold it, and leaving it out would break rule 2. So `fit` refuses, and names the trip, if it's one
-  that the pack would cover. The cost is that closing one end of a two-stop shuttle blocks every
-  pack with that shuttle. Such a trip has no departures left, so you may prefer to drop it.
+None.
 
 ## Rules that must always hold
 1. Every trip reads back with exactly its own stops and minutes, apart from the stops that `fit` is
@@ -23,6 +20,7 @@
 10. Closing a stop changes no minute, service day or boarding rule at any other stop.
 11. Saving a pack never destroys the contents of a file that isn't a pack.
 12. A pack saved with `--from` has a trip whose service day is among the dates that it covers.
+13. Raising `--max-bytes` never turns a saved pack into a refusal.
 
 ## Other rules
 - Two trips that are alike in every way are two buses, so both are kept.
@@ -52,6 +50,4 @@
 - Two calls at one stop are both kept when all that was between them is closed. So with B closed,
   the loop A, B, A still runs from A to A, even within one minute, where `write` would refuse the
   same two rows as a repeat. An existing pack may repeat a call too.
-- A trip with fewer than two open calls takes no bytes while `fit` works out which dates fit, or in
-  the size that it gives for the next date. If it's on a date that fits, `fit` refuses, and doesn't
-  end the pack early to avoid it.
+- A short trip is named by its first call in the timetable, even if that stop is closed.

@@ -79,6 +79,12 @@ of the pack, so a trip starts at its first open stop, and ends at its last, whic
 destination. Trips are chosen first, so one is still running even if it's only bound for a closed
 stop. All sizes and counts are those of the pack without the closed stops.
 
+A trip that's left with fewer than two open calls is *short*. A pack can't hold it, and it's never
+dropped, so its date can't be covered. With `--from`, the final date then counts as the day before
+the first on which a chosen line has one. If the pack ends there, `fit` names the trip:
+
+    Covering 2027-01-11 too would leave a trip with fewer than two stops: 2027-01-11 07:00 line 7 from A.
+
 `fit` refuses, and leaves any earlier pack alone, if:
 - `--max-bytes` or `--from` is given twice.
 - The pack doesn't fit, and with `--from`, nor does DATE alone. It gives the bytes that are needed.
@@ -86,7 +92,8 @@ stop. All sizes and counts are those of the pack without the closed stops.
 - The timetable has a bad row, on any line and at any stop.
 - With `--from`, a day isn't a real date, or DATE is outside the dates of the whole timetable.
 - The pack would have no trips, or only those still running from before DATE.
-- One of the pack's trips would have fewer than two calls at open stops. It names that trip.
+- The pack would have a short trip, or with `--from`, the pack for DATE alone would, even one from
+  last night. It names that trip, whatever N is.
 
 For the year of dates in test/year.sh, `fit` takes about twice as long as `write`. It tries about
 ten packs, so it's slower where factoring is: six times as long with 1,000 different route lengths.
@@ -118,9 +125,9 @@ left of them when stops are closed.
 - **Each of those trips loses its calls at closed stops, and nothing else.** It keeps its line and
   service day, and its other calls in order, with their minutes and boarding rules.
 - **A pack that `fit` saves is never over N bytes.** That's because it checks the size on every run.
-- **`fit` covers every date from DATE on, unless it has measured that as too large.** If it ends
-  earlier, it has also measured one more date as too large. That it measures correctly is only
-  tested.
+- **`fit` covers every date from DATE on, up to any with a short trip, unless it has measured that
+  as too large.** If it ends earlier, it has also measured one more date as too large, with no trip
+  left out. That it measures correctly is only tested.
 - **`fit` saves nothing for an unknown line or stop,** or with `--from`, for a day that isn't a date
   or a DATE outside the timetable's.
 - **Only the file that was asked for is saved,** and only by `write`, `fit` or `write-old`. None

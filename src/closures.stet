@@ -10,13 +10,15 @@ pub BadClosure is Shown {
   fn text(self) -> LogLine {
     system.unquoted_line(match self {
       :no_such_stop(name) => "the timetable has no stop \"{name}\""
-      :too_short(trip) => {
-        start = trip.calls[0]
-        which = "{trip.day} {time_text(start.minute)} line {trip.line} from {start.stop}"
-        "--closed would leave a trip with fewer than two stops: {which}"
-      }
+      :too_short(trip) => "--closed {short_trip_reason(trip)}"
     })
   }
+}
+
+pub fn short_trip_reason(trip: Trip) -> Text {
+  start = trip.calls[0]
+  which = "{trip.day} {time_text(start.minute)} line {trip.line} from {start.stop}"
+  "would leave a trip with fewer than two stops: {which}"
 }
 
 // The stops with these names. Some trip has to call at each.
@@ -41,9 +43,16 @@ pub fn stops_named(trips: [Trip], names: [Text]) -> Set<Text> {
   Set.of(names)
 }
 
+// A pack can't hold what would be left of such a trip.
+pub fn is_short(trip: Trip, closed: Set<Text>) -> Bool {
+  claim result == not is_long_enough(trip, closed)
+
+  not closed.is_empty() and trip.calls.count(call => not closed.has(call.stop)) < 2
+}
+
 // All of the trips, with just their open calls. It fails rather than lose one.
 pub fn skip_stops(take trips: List<Trip>, closed: Set<Text>) -> List<Trip> {
-  claim succeeds == every trip in old trips { open_calls(trip, closed).size >= 2 }
+  claim succeeds == every trip in old trips { is_long_enough(trip, closed) }
   claim if succeeds { are_open_parts(result, old trips, closed) }
 
   // Whoever waits at an open stop gets the same bus, at the same minute, with the same boarding
@@ -55,25 +64,13 @@ pub fn skip_stops(take trips: List<Trip>, closed: Set<Text>) -> List<Trip> {
     }
   }
 
-  for trip in trips {
-    if trip.calls.count(call => not closed.has(call.stop)) < 2 { fail BadClosure.too_short(trip) }
-  }
-
-  packable_parts(trips, closed)
-}
-
-// This leaves out a trip that's too short for a pack, so it's for measuring and not for saving.
-// Such a trip mustn't cause a refusal if its date doesn't fit anyway.
-pub fn packable_parts(take trips: List<Trip>, closed: Set<Text>) -> List<Trip> {
-  claim are_open_parts(result, long_enough(old trips, closed), closed)
-
   if closed.is_empty() { return trips }
 
   var parts = List<Trip>()
   for trip in take trips {
+    if is_short(trip, closed) { fail BadClosure.too_short(trip) }
     Trip { day, line, calls } = take trip
-    open = calls.into_filtered(call => not closed.has(call.stop))
-    if open.size >= 2 { parts.push(Trip { day, line, calls: open }) }
+    parts.push(Trip { day, line, calls: calls.into_filtered(call => not closed.has(call.stop)) })
   }
 
   parts

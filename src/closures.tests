@@ -21,11 +21,11 @@ test "trips that differ only at a closed stop are still two buses" {
   expect skip_stops(trips, closed("B")) == [trip("A C", [0, 5]), trip("A C", [0, 5])]
 }
 
-test "a trip with one open call, or none, is refused, but doesn't stop the rest being measured" {
+test "a trip with one open call, or none, is refused" {
   (long, short) = (trip("C D E", [0, 2, 5]), trip("A B A", [0, 3, 6]))
   stops = closed(each("A E", "A B E"))
   expect skip_stops([long, short], stops) fails :too_short(_)
-  expect packable_parts([short, long], stops) == [trip("C D", [0, 2])]
+  expect skip_stops([long], stops) == [trip("C D", [0, 2])]
 }
 
 test "a stop is closed by its exact name, however often that's given" {

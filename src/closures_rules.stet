@@ -28,6 +28,6 @@ spec fn open_calls(trip: Trip, closed: Set<Text>) -> [Call] {
   trip.calls.filter(call => not closed.has(call.stop))
 }
 
-pub spec fn long_enough(trips: [Trip], closed: Set<Text>) -> [Trip] {
-  trips.filter(trip => open_calls(trip, closed).size >= 2)
+pub spec fn is_long_enough(trip: Trip, closed: Set<Text>) -> Bool {
+  open_calls(trip, closed).size >= 2
 }

@@ -1,6 +1,7 @@
 // Finds how many dates a pack can cover within a size.
 part coverage_rules
 
+import printf
 import system
 import time { Date }
 import ./closures
@@ -8,8 +9,10 @@ import ./selection { Period }
 import ./timetable { Trip }
 import ./writers { pack_size }
 
-// `next_size` is that of the pack with one more date, if the timetable has one.
-pub data Coverage { period: Period, next_size: Int? }
+// `obstacle` is what keeps out the next date, if the timetable has one.
+pub data Coverage { period: Period, obstacle: Obstacle? }
+
+pub type Obstacle = too_large(size: Int) | short_trip(Trip)
 
 pub type Misfit = first_date_too_large(Date, Int) | no_trips(Coverage)
 
@@ -26,18 +29,18 @@ pub Misfit is Shown {
   }
 }
 
-// Covers all that's wanted, or else ends on a date that fits where one more wouldn't.
+// Covers all that can be covered, or else ends on a date that fits where one more wouldn't.
 //
 // One more date can make a pack smaller, so this never infers one size from another. It closes in
 // from a period that was found to fit and a longer one that was found not to.
 pub fn Coverage.find(trips: [Trip], closed: Set<Text>, wanted: Period, max_bytes: Int) -> Coverage {
-  proved require every trip in trips { is_dated_by(trip, time.epoch_day(wanted.last)) }
   claim if succeeds { result.is_full(trips, closed, wanted, max_bytes) }
 
-  var long_size = measure(trips, closed, wanted)
-  if long_size <= max_bytes { return Coverage { period: wanted, next_size: none } }
+  longest = Coverage.longest(trips, closed, wanted)
+  var long_size = measure(trips, closed, longest.period)
+  if long_size <= max_bytes { return longest }
 
-  periods = candidates(trips, wanted)
+  periods = candidates(trips, longest.period)
   first_size = if periods.size == 1 { long_size } else { measure(trips, closed, periods[0]) }
   if first_size > max_bytes { fail Misfit.first_date_too_large(wanted.first, first_size) }
 
@@ -58,41 +61,56 @@ pub fn Coverage.find(trips: [Trip], closed: Set<Text>, wanted: Period, max_bytes
   }
 
   proof one_more_date(trips, periods[short], periods[long])
-  Coverage { period: periods[short], next_size: long_size }
+  Coverage { period: periods[short], obstacle: :too_large(long_size) }
+}
+
+// What a pack of any size could cover. No trip is ever dropped, so it ends before a short one.
+fn Coverage.longest(trips: [Trip], closed: Set<Text>, wanted: Period) -> Coverage {
+  claim if succeeds { result.is_longest(trips, closed, wanted) }
+
+  short_trips = wanted.covered(trips.filter(trip => closures.is_short(trip, closed)))
+  earliest = short_trips.min_by(selection.service_date)
+    else return Coverage { period: wanted, obstacle: none }
+
+  date = selection.service_date(earliest)
+  if date <= wanted.first { fail closures.BadClosure.too_short(earliest) }
+  period = Period { first: wanted.first, last: shifted(date, -1) }
+  Coverage { period, obstacle: :short_trip(earliest) }
 }
 
 fn measure(trips: [Trip], closed: Set<Text>, period: Period) -> Int {
-  pack_size(closures.packable_parts(period.covered(trips), closed))
+  pack_size(closures.skip_stops(period.covered(trips), closed))
 }
 
 // A date with no trips adds nothing to a pack, so a shorter period is only worth trying if it ends
 // on the eve of a service day. The shortest comes first.
 fn candidates(trips: [Trip], wanted: Period) -> List<Period> {
-  proved require every trip in trips { is_dated_by(trip, time.epoch_day(wanted.last)) }
   claim result.last() == wanted
   claim every period in result { period.first == wanted.first }
   claim every at in 1..result.size {
     result[at - 1].last < wanted.last and adds_one_date(trips, result[at - 1], result[at])
   }
 
-  later = service_dates_after(wanted.first, trips)
+  later = later_service_dates(wanted, trips)
   later.map(date => Period { first: wanted.first, last: shifted(date, -1) }) + [wanted]
 }
 
-fn service_dates_after(first: Date, trips: [Trip]) -> List<Date> {
+fn later_service_dates(period: Period, trips: [Trip]) -> List<Date> {
   claim every date in result {
-    date > first and any trip in trips { time.parsed_date(trip.day) == date }
+    period.first < date <= period.last and any trip in trips { time.parsed_date(trip.day) == date }
   }
 
   claim every trip in trips {
-    if time.parsed_date(trip.day) is some(date) and date > first { result.has(date) }
+    if time.parsed_date(trip.day) is some(date) and period.first < date <= period.last {
+      result.has(date)
+    }
   }
 
   claim every at, date in result {
     every earlier in 0..at { time.epoch_day(result[earlier]) < time.epoch_day(date) }
   }
 
-  later = trips.map(selection.service_date).filter(date => date > first)
+  later = trips.map(selection.service_date).filter(date => period.first < date <= period.last)
   dates = Set.of(later).keys().sorted()
   prove every at, date in dates {
     every earlier in 0..at { dates[earlier] != date }
@@ -109,10 +127,17 @@ fn shifted(date: Date, days: Int) -> Date {
 
 pub fn Coverage.report(self) -> Text {
   covers = "Covers {@period.description()}."
-  if @next_date_note() is some(note) { "{covers}\n{note}" } else { covers }
+  note = @next_date_note() else return covers
+
+  // The note may have names from the timetable, which mustn't be able to control the terminal.
+  "{covers}\n{printf.replace_control_chars(note)}"
 }
 
 fn Coverage.next_date_note(self) -> Text? {
-  size = try @next_size
-  "Covering {shifted(@period.last, 1)} too would take {size.with_commas()} bytes."
+  reason = match try @obstacle {
+    :too_large(size) => "would take {size.with_commas()} bytes"
+    :short_trip(trip) => closures.short_trip_reason(trip)
+  }
+
+  "Covering {shifted(@period.last, 1)} too {reason}."
 }

@@ -1,7 +1,7 @@
 // The terms of the search's claims.
 part of coverage
 
-// It has all of the wanted dates, or else the pack with one more was found to be too large.
+// It has all the dates that it could, or else the pack with one more was found to be too large.
 pub spec fn Coverage.is_full(
   self,
   trips: [Trip],
@@ -9,16 +9,37 @@ pub spec fn Coverage.is_full(
   wanted: Period,
   max_bytes: Int,
 ) -> Bool {
-  match @next_size {
-    none => @period == wanted
-    some(size) => {
-      @period.first == wanted.first
-        and @period.last < wanted.last
-        and was_too_large(trips, closed, wanted, max_bytes)
-        and was_measured(trips, closed, with_next_date(@period), size)
-        and size > max_bytes
+  last Coverage.longest(_, _, _) returned longest
+    and longest.is_longest(trips, closed, wanted)
+    and match @obstacle {
+      some(:too_large(size)) => {
+        @period.first == wanted.first
+          and @period.last < longest.period.last
+          and was_too_large(trips, closed, longest.period, max_bytes)
+          and was_measured(trips, closed, with_next_date(@period), size)
+          and size > max_bytes
+      }
+      else => self == longest
     }
+}
+
+// None of its trips is short. It has all of the wanted dates, or the next one has a short trip.
+spec fn Coverage.is_longest(self, trips: [Trip], closed: Set<Text>, wanted: Period) -> Bool {
+  every trip in trips {
+    if selection.belongs_in(trip, @period) { closures.is_long_enough(trip, closed) }
   }
+    and match @obstacle {
+      none => @period == wanted
+      some(:too_large(_)) => false
+      some(:short_trip(trip)) => {
+        @period.first == wanted.first
+          and @period.last < wanted.last
+          and trips.has(trip)
+          and not closures.is_long_enough(trip, closed)
+          and time.parsed_date(trip.day) is some(date)
+          and time.epoch_day(date) == time.epoch_day(@period.last) + 1
+      }
+    }
 }
 
 spec fn was_measured(trips: [Trip], closed: Set<Text>, period: Period, size: Int) -> Bool {
@@ -34,8 +55,7 @@ spec fn was_too_large(trips: [Trip], closed: Set<Text>, period: Period, max_byte
 }
 
 spec fn are_packed_for(packed: [Trip], trips: [Trip], closed: Set<Text>, period: Period) -> Bool {
-  covered = selection.trips_in(trips, period)
-  closures.are_open_parts(packed, closures.long_enough(covered, closed), closed)
+  closures.are_open_parts(packed, selection.trips_in(trips, period), closed)
 }
 
 spec fn with_next_date(period: Period) -> Period {

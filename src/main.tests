@@ -570,20 +570,39 @@ test "fit refuses a trip with too few open stops, but only if the pack would hav
   })
 }
 
-test "a trip with too few open stops doesn't matter on a date that doesn't fit" with scenarios {
+test "a short trip blocks its own date and those it runs into, whatever the limit" with scenarios {
   trips = [
-    trip("A B C", [420, 425, 435], "2027-01-01"),
+    trip("A B C", [420, 425, 435], "2026-12-31"),
     trip("A B C", [420, 425, 435], "2027-01-02"),
-    trip("B C", [545, 555], "2027-01-02"),
+    trip("B C", [1430, 1440], "2027-01-02"),
+    trip("A B C", [420, 425, 435], "2027-01-04"),
   ]
-  options = "--from 2027-01-01 --closed C"
+  options = "--max-bytes {each(20, 999)} --closed C"
+  reason = "would leave a trip with fewer than two stops: 2027-01-02 23:50 line 55 from B"
   with_trips(trips, () => {
-    expect run_command("fit in.csv out.pack --max-bytes 70 {options}").stderr
-      .ends_with("to 2027-01-01.\nCovering 2027-01-02 too would take 71 bytes.\n")
+    for from in ["", "--from 2027-01-02", "--from 2027-01-03"] {
+      expect_fit_refuses("{options} {from}", "--closed {reason}")
+    }
+
     expect_fit_refuses(
-      "--max-bytes 71 {options}",
-      "--closed would leave a trip with fewer than two stops: 2027-01-02 09:05 line 55 from B",
+      "{options} --from 2027-01-01",
+      "the pack for 2027-01-01 to 2027-01-01 would have no trips. Covering 2027-01-02 too {reason}.",
     )
+
+    command = "fit in.csv out.pack --max-bytes 999 --closed C"
+    expect run_command("{command} --from 2026-12-31").stderr
+      .ends_with("to 2027-01-01.\nCovering 2027-01-02 too {reason}.\n")
+    expect run_command("{command} --from 2027-01-04").stderr.ends_with("to 2027-01-04.\n")
+  })
+}
+
+test "a short trip's names can't control the terminal, or add a line" with scenarios {
+  rows = "1,2027-01-01,7,A,7:00,yes\n1,2027-01-01,7,C,7:05,yes\n"
+    + "2,2027-01-02,7,\"A\x1b[8m\nZ\",7:00,yes\n2,2027-01-02,7,B,7:05,yes\n"
+  with_tool(() => {
+    write_file("in.csv", "{csv_header}{rows}")
+    expect run_command("fit in.csv out.pack --max-bytes 999 --from 2027-01-01 --closed B").stderr
+      .ends_with("line 7 from A\u{fffd}[8m\u{fffd}Z.\n")
   })
 }
 
@@ -646,6 +665,10 @@ fn without_stops(trips: [Trip], closed: [Text]) -> List<Trip> {
   })
 }
 
+fn short_trips(trips: [Trip], closed: [Text]) -> List<Trip> {
+  trips.filter(one => without_stops([one], closed).is_empty())
+}
+
 data FitRequest { is_one_line: Bool, start: Few, limit_day: DayOfWeek, is_a_byte_short: Bool }
 
 fn expect_fit_matches_model(trips: [Trip], request: FitRequest, closed: [Text]) {
@@ -655,15 +678,23 @@ fn expect_fit_matches_model(trips: [Trip], request: FitRequest, closed: [Text]) 
   first = min(days[0] + start, final)
   chosen = trips.filter(other => not is_one_line or other.line == trips[0].line)
 
+  // No pack reaches a day with a short trip. So this is before `first` if that day's pack has one.
+  var reach = final
+  while reach >= first and not short_trips(trips_during(chosen, first, reach), closed).is_empty() {
+    reach -= 1
+  }
+
+  blockers = short_trips(trips_during(chosen, first, reach + 1), closed)
+
   // The limit is at the edge of some date's size, where a slip is likeliest.
   sizes = List.filled_by(week.size, last => {
     writers.pack_size(without_stops(trips_during(chosen, first, last), closed))
   })
 
   limit = sizes[limit_day] - if is_a_byte_short { 1 } else { 0 }
-  valid_ends = List.filled_by(final + 1, day => day).filter(day => {
-    if sizes[final] <= limit { return day == final }
-    sizes[first] <= limit and first <= day < final and sizes[day] <= limit < sizes[day + 1]
+  valid_ends = List.filled_by(reach + 1 - first, at => first + at).filter(day => {
+    if sizes[reach] <= limit { return day == reach }
+    sizes[first] <= limit and day < reach and sizes[day] <= limit < sizes[day + 1]
   })
 
   with_trips(trips, () => {
@@ -672,15 +703,11 @@ fn expect_fit_matches_model(trips: [Trip], request: FitRequest, closed: [Text]) 
     stops = closed.map(stop => "--closed {stop}").join(" ")
     fitted =
       run_command("fit in.csv out.pack --max-bytes {limit} --from {week[first]} {lines} {stops}")
+    named =
+      blockers.map(closures.short_trip_reason).first_where(text => fitted.stderr.contains(text))
     if fitted.exit_code != 0 {
-      would_lose_trip = valid_ends.any(day => {
-        during = trips_during(chosen, first, day)
-        without_stops(during, closed).size < during.size
-      })
-
-      expect valid_ends.is_empty()
-        or not has_service(chosen, first, valid_ends[0])
-        or would_lose_trip
+      expect valid_ends.is_empty() or not has_service(chosen, first, valid_ends[0])
+      expect reach >= first or named is not none
       expect fitted.exit_code == 2 and read_file("out.pack") == earlier_pack
       return
     }
@@ -694,10 +721,12 @@ fn expect_fit_matches_model(trips: [Trip], request: FitRequest, closed: [Text]) 
     write_file("part.csv", csv_text(served))
     var summary = run_command("write part.csv part.pack").stderr
     summary.add("Covers {week[first]} to {week[last]}.\n")
-    if last < final {
+    if last < reach {
       summary.add(
         "Covering {week[last + 1]} too would take {sizes[last + 1].with_commas()} bytes.\n"
       )
+    } else if last < final {
+      summary.add("Covering {week[last + 1]} too {named else panic("fit named no short trip")}.\n")
     }
 
     expect fitted == CommandResult { stderr: summary }
