@@ -45,11 +45,16 @@ A timetable is a CSV file in UTF-8, with a row for each stop of each trip, in th
 
 A row is refused if it has the same stop, minute and boarding as its own trip's previous row.
 
-Two kinds of bad export can look just like a valid one, and are read as if they were:
+Some kinds of bad export can look just like a valid one, and are read as if they were:
 - **One that's cut off.** If the cut is between rows, the later stops and trips are missing. If it's
-  inside a name in the last cell, the name is shorter: H100 becomes H10.
+  inside a name in the last cell, the name is shorter: H100 becomes H10. If that cell is a trip id,
+  the call can move to another trip, as from 12 to 1.
 - **One that reuses a trip id.** Two trips with the same id, day and line are read as one long trip,
   if the second starts no earlier than the first ends.
+- **One in which a line's rows end early.** That looks like a line that stops running, so `fit` can
+  cover dates on which the line has no buses.
+- **One that spells a stop in two ways.** Those are two stops, even if they look alike, so closing
+  one leaves the other open.
 
 The made-up city in test/city.sh has 97,200 trips in 3 million rows. Its pack shrinks from 10.5 MB
 to 314 KB, and `write` takes about 6 seconds and 1 GB of memory, most of it in the Go code's own
