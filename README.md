@@ -111,8 +111,9 @@ left of them when stops are closed.
 
 - **A timetable that's accepted is read exactly.** Each id makes one trip, from all of its rows in
   their order, with their day, line, stops, boarding rules and times. 24:10 stays minute 1,450 of
-  its own service day. No column is missing, and no id or name is empty. The proof starts at the
-  file's text, and takes the csv library's word for where its cells are.
+  its own service day. No column is missing, no id or name is empty, and no row repeats its trip's
+  previous one. The proof starts at the file's text, and takes the csv library's word for where its
+  cells are.
 - **The factored pack has exactly the timetable's trips.** That's the pack in which trips share
   their parts. Read as FORMAT.md says, it lists each trip as often as the timetable does, with its
   own stops, minutes, line, service day and boarding rules, and lists no other trip.
@@ -126,7 +127,7 @@ left of them when stops are closed.
 - **`fit` saves and compares as `write` does, with just the chosen trips.** Those are all of the
   chosen lines' trips, or with `--from`, all that belong to the dates it covers, including those
   still running from before. No bus of those lines that calls anywhere during those dates is left
-  out.
+  out, and at least one trip has its service day among them.
 - **Each of those trips loses its calls at closed stops, and nothing else.** It keeps its line and
   service day, and its other calls in order, with their minutes and boarding rules.
 - **A pack that `fit` saves is never over N bytes.** That's because it checks the size on every run.
@@ -137,6 +138,9 @@ left of them when stops are closed.
   or a DATE outside the timetable's.
 - **Only the file that was asked for is saved,** and only by `write`, `fit` or `write-old`. None
   saves a pack with no trips, and each first checks that the file isn't the timetable.
+- **A file is replaced only after it's been read, and found to be empty or to begin with `BSTP`.**
+  Pipes, terminals and devices like /dev/null aren't read. What another program writes to the file
+  during the save itself can still be lost.
 - **A run that saves a pack prints no message to standard output,** where the pack may be going.
 - **If `write`, `fit` or `write-old` exits with 0, it saved its pack.** If `compare` does, the old
   reader gave the same answers for both files. The exception is `-h` or `--help`, which prints the
@@ -160,6 +164,9 @@ out a panic. They rely on the claims of Stet's own libraries.
 - That a valid timetable is accepted and its pack is saved, and that equal packs compare as equal.
 - That `fit` refuses only when it should, that the sizes it measures are those of the packs it would
   save, and that its pack matches `write`'s byte for byte.
+- That raising `--max-bytes` never turns a saved pack into a refusal.
+- That a second `--max-bytes` or `--from` is refused.
+- That a link, or /dev/stdout, counts as the file that it leads to.
 - That a name of only spaces is refused.
 - What the messages say, including the dates in `Covers`, and the list from `departures`.
 - That factoring makes a pack smaller. It may not be the smallest possible.
