@@ -586,7 +586,8 @@ test "a short trip blocks its own date and those it runs into, whatever the limi
 
     expect_fit_refuses(
       "{options} --from 2027-01-01",
-      "the pack for 2027-01-01 to 2027-01-01 would have no trips. Covering 2027-01-02 too {reason}.",
+      "the pack for 2027-01-01 to 2027-01-01 would have no trips. "
+        + "Covering 2027-01-02 too {reason}.",
     )
 
     command = "fit in.csv out.pack --max-bytes 999 --closed C"
