@@ -95,6 +95,17 @@ test "the wrong file is refused" with scenarios {
   })
 }
 
+test "a target that's the timetable is refused first, and any other one last" with scenarios {
+  command = each("write", "write-old", "fit --max-bytes 999")
+  with_tool(() => {
+    write_file("bad.csv", csv_header)
+    expect run_command("{command} bad.csv bad.csv")
+      == refusal("bad.csv", "the pack would replace the timetable")
+    expect run_command("{command} bad.csv in.csv") == refusal("bad.csv", "it has no trips")
+    expect run_command("fit in.csv bad.csv --max-bytes 1").stderr.contains("needs 133 bytes")
+  })
+}
+
 test "a pack doesn't replace another timetable" with scenarios {
   january = csv_text([trip("A B", [480, 485], "2027-01-11", "7")])
   command = each("write", "write-old", "fit --max-bytes 999")
@@ -170,6 +181,61 @@ test "write saves a smaller pack with the same departures" with scenarios {
     expect run_command("departures new.pack Kumpula") == CommandResult { stdout: from_kumpula }
     expect run_command("write-old in.csv old.pack") == CommandResult {}
     expect run_command("compare old.pack new.pack") == CommandResult { stdout: same }
+  })
+}
+
+test "an untidy export is packed exactly, and one changed boarding rule shows" with scenarios {
+  export = """
+    \u{feff}stop,time,note,boarding,line,day,trip
+    "B, 2",0:18,,yes,55,sunday,c
+    A,23:50,,yes,55N,saturday,a
+    A,24:10,,yes,55N,saturday,b
+    "B, 2",24:18,set down only,no,55N,saturday,b
+    "B, 2",23:58,set down only,no,55N,saturday,a
+    C,24:03,,yes,55N,saturday,a
+    C,0:23,,yes,55,sunday,c
+    C,24:23,,yes,55N,saturday,b
+
+    """
+  changed = """
+    trip,day,line,stop,time,boarding
+    1,saturday,55N,A,23:50,yes
+    1,saturday,55N,"B, 2",23:58,no
+    1,saturday,55N,C,24:03,yes
+    2,saturday,55N,A,24:10,yes
+    2,saturday,55N,"B, 2",24:18,yes
+    2,saturday,55N,C,24:23,yes
+    3,sunday,55,"B, 2",00:18,yes
+    3,sunday,55,C,00:23,yes
+
+    """
+  from_b = """
+    saturday 23:58 line 55N to C (no boarding)
+    saturday 24:18 line 55N to C (no boarding)
+    sunday 00:18 line 55 to C
+
+    """
+  differences = """
+    + from B, 2: saturday 24:18 line 55N to C (no boarding)
+    - from B, 2: saturday 24:18 line 55N to C
+    + trip: saturday line 55N, A 24:10, B, 2 24:18 (no boarding), C 24:23
+    - trip: saturday line 55N, A 24:10, B, 2 24:18, C 24:23
+
+    """
+  same = "Both packs have the same trips, and the same 5 departures at 3 stops.\n"
+  with_tool(() => {
+    write_file("in.csv", export.replace("\n", "\r\n"))
+    written = run_command("write in.csv new.pack")
+    expect written.exit_code == 0 and written.stdout == ""
+    expect written.stderr.contains("Wrote 79 bytes") and read_file_bytes("new.pack")?.size == 79
+    expect_fit_refuses("--max-bytes 78", "the pack needs 79 bytes, but --max-bytes is 78")
+    expect run_command("departures new.pack 'B, 2'") == CommandResult { stdout: from_b }
+
+    write_file("changed.csv", changed)
+    expect run_command("write-old changed.csv old.pack") == CommandResult {}
+    expect run_command("compare old.pack new.pack")
+      == CommandResult { exit_code: 1, stdout: differences }
+    expect run_command("compare new.pack new.pack") == CommandResult { stdout: same }
   })
 }
 
@@ -337,6 +403,24 @@ test "fit refuses a second size or first date, even an equal one" with scenarios
   })
 }
 
+test "fit refuses for a stop first, and then a date, a line, a short trip and the size"
+    with scenarios {
+  short = "--closed would leave a trip with fewer than two stops: 2026-12-31 24:10 line 7 from B"
+  (options, reason) = each(
+    ("--line 9 --from 2027-01-05 --closed Z", "the timetable has no stop \"Z\""),
+    ("--line 9 --closed Z", "the timetable has no stop \"Z\""),
+    (
+      "--line 9 --from 2027-01-05 --closed D",
+      "2027-01-05 is outside the timetable's dates, 2026-12-30 to 2027-01-04",
+    ),
+    ("--line 9 --line 7 --from 2027-01-01 --closed D", "the timetable has no line \"9\""),
+    ("--line 9 --line 7 --closed D", "the timetable has no line \"9\""),
+    ("--line 7 --from 2027-01-01 --closed D", short),
+    ("--line 7 --closed D", short),
+  )
+  with_trips(new_year(), () => expect_fit_refuses("--max-bytes 1 {options}", reason))
+}
+
 fn new_year() -> List<Trip> {
   [
     trip("A B C", [1465, 1470, 1480], "2026-12-30", "55N"),
@@ -423,6 +507,14 @@ test "fit refuses a pack with only last night's buses" with scenarios {
       "--max-bytes 82 --from 2027-01-11",
       "the pack for 2027-01-11 to 2027-01-11 would have no trips. "
         + "Covering 2027-01-12 too would take 83 bytes.",
+    )
+    expect_fit_refuses(
+      "--max-bytes 51 --from 2027-01-11",
+      "the pack for 2027-01-11 alone needs 52 bytes",
+    )
+    expect_fit_refuses(
+      "--max-bytes 1 --from 2027-01-11 --closed A --closed B",
+      "--closed would leave a trip with fewer than two stops: 2027-01-10 23:50 line 7 from A",
     )
     expect run_command("fit in.csv out.pack --max-bytes 83 --from 2027-01-11").exit_code == 0
     expect run_command("departures out.pack B").stdout == "2027-01-10 24:05 line 7 to C\n"
@@ -541,6 +633,23 @@ test "a pack may repeat a call, if it's an existing one or a stop between them i
     expect run_command("departures old.pack A") == board
     expect run_command("fit in.csv new.pack --max-bytes 999 --closed B").exit_code == 0
     expect run_command("compare old.pack new.pack").exit_code == 0
+  })
+}
+
+test "a trip keeps its place in the timetable's order, even if its first row is closed"
+    with scenarios {
+  closed_row = "1,friday,7,A,7:00,yes\n"
+  first = "1,friday,7,B,7:05,yes\n1,friday,7,C,7:10,yes\n"
+  second = "2,friday,8,D,7:01,yes\n2,friday,8,E,7:03,yes\n"
+  with_tool(() => {
+    write_file("in.csv", "{csv_header}{closed_row}{second}{first}")
+    write_file("in_order.csv", "{csv_header}{first}{second}")
+    write_file("row_deleted.csv", "{csv_header}{second}{first}")
+    expect run_command("fit in.csv out.pack --max-bytes 999 --closed A").exit_code == 0
+    expect run_command("write in_order.csv in_order.pack").exit_code == 0
+    expect run_command("write row_deleted.csv row_deleted.pack").exit_code == 0
+    expect read_file_bytes("out.pack") == read_file_bytes("in_order.pack")
+    expect read_file_bytes("out.pack") != read_file_bytes("row_deleted.pack")
   })
 }
 
