@@ -105,7 +105,7 @@ claim before io.save(_, _) {
 claim before io.save(_, _, is_durable) { is_durable }
 claim never uses files except [files.read, io.save]
 
-fn main() -> u8 {
+pub fn main() -> u8 {
   // A script can rely on the exit code 0.
   claim if result == 0 {
     any cli.read<Command>(_, _, _, _, _) returned command {

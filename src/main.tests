@@ -5,13 +5,12 @@ import server/scenarios {
   run_command, write_file,
 }
 import ./samples { Few, Sketch, csv_header, csv_text, departures_from, sketched_trips, trip }
+import ./scenes {
+  each_saving_command, earlier_pack, expect_fit_refuses, file_refusal, line55,
+  run_over_earlier_pack, with_timetable,
+}
 import ./timetable { Call }
 import ./writers
-
-const line55: Str = embed "../examples/line55.csv"
-
-// It begins as a pack does, so a command that went ahead would replace it.
-const earlier_pack = "BSTP earlier"
 
 const from_kumpula = """
   friday 06:36 line 55 to Koskela
@@ -25,21 +24,13 @@ const from_kumpula = """
 
   """
 
-fn with_tool(scene: fn()) {
-  scenarios.run(main, autostart: false, files: [("in.csv", line55)], scene)
-}
-
-fn refusal(path: Str, reason: Str) -> CommandResult {
-  CommandResult { exit_code: 2, stderr: "stoppack: \"{path}\": {reason}\n" }
-}
-
 test "the old writer's pack has the timetable's departures" with scenarios {
-  with_tool(() => {
+  with_timetable(line55, () => {
     expect run_command("write-old in.csv old.pack") == CommandResult {}
     expect run_command("departures old.pack Kumpula") == CommandResult { stdout: from_kumpula }
     expect run_command("departures old.pack Koskela") == CommandResult {}
     expect run_command("departures old.pack Oulu")
-      == refusal("old.pack", "it has no stop named Oulu")
+      == file_refusal("old.pack", "it has no stop named Oulu")
   })
 }
 
@@ -49,12 +40,8 @@ test "a bad timetable leaves the pack that was there" with scenarios {
     (csv_header, "it has no trips"),
     ("{csv_header}1,sat,55,A,7:00,yes\n", "line 2: the trip has only one stop"),
   )
-  with_tool(() => {
-    write_file("bad.csv", text)
-    write_file("out.pack", earlier_pack)
-    expect run_command("{each("write", "write-old", "fit --max-bytes 999")} bad.csv out.pack")
-      == refusal("bad.csv", "{reason}")
-    expect read_file("out.pack") == earlier_pack
+  with_timetable(text, () => {
+    expect run_over_earlier_pack(each_saving_command()) == file_refusal("in.csv", reason)
   })
 }
 
@@ -67,19 +54,17 @@ test "an export that repeats its rows is refused" with scenarios {
       4,
     ),
   )
-  with_tool(() => {
-    write_file("in.csv", text)
-    write_file("out.pack", earlier_pack)
-    expect run_command(
-      "{each("write", "write-old", "fit --max-bytes 999 --closed A")} in.csv out.pack"
-    ) == refusal("in.csv", "line {line_number}: the row repeats its trip's previous one")
-    expect read_file("out.pack") == earlier_pack
+  command = each_saving_command()
+  options = if command.starts_with("fit") { "--closed A" } else { "" }
+  with_timetable(text, () => {
+    expect run_over_earlier_pack(command, options)
+      == file_refusal("in.csv", "line {line_number}: the row repeats its trip's previous one")
   })
 }
 
 test "a wrong command line exits with 2, and saves nothing" with scenarios {
   arguments = each("write in.csv", "write in.csv out.pack extra", "pack in.csv out.pack")
-  with_tool(() => {
+  with_timetable(line55, () => {
     expect run_command("{arguments}").exit_code == 2
     expect read_file_bytes("out.pack") is none
     expect read_file("in.csv") == line55
@@ -87,33 +72,33 @@ test "a wrong command line exits with 2, and saves nothing" with scenarios {
 }
 
 test "the wrong file is refused" with scenarios {
-  with_tool(() => {
-    expect run_command("write-old x out.pack") == refusal("x", "no such file or folder")
-    expect run_command("{each("write", "write-old", "fit --max-bytes 999")} in.csv ./in.csv")
-      == refusal("./in.csv", "the pack would replace the timetable")
-    expect run_command("departures in.csv A") == refusal("in.csv", "it isn't a timetable pack")
+  with_timetable(line55, () => {
+    expect run_command("write-old x out.pack") == file_refusal("x", "no such file or folder")
+    expect run_command("{each_saving_command()} in.csv ./in.csv")
+      == file_refusal("./in.csv", "the pack would replace the timetable")
+    expect run_command("departures in.csv A") == file_refusal("in.csv", "it isn't a timetable pack")
   })
 }
 
 test "a target that's the timetable is refused first, and any other one last" with scenarios {
-  command = each("write", "write-old", "fit --max-bytes 999")
-  with_tool(() => {
+  command = each_saving_command()
+  with_timetable(line55, () => {
     write_file("bad.csv", csv_header)
     expect run_command("{command} bad.csv bad.csv")
-      == refusal("bad.csv", "the pack would replace the timetable")
-    expect run_command("{command} bad.csv in.csv") == refusal("bad.csv", "it has no trips")
+      == file_refusal("bad.csv", "the pack would replace the timetable")
+    expect run_command("{command} bad.csv in.csv") == file_refusal("bad.csv", "it has no trips")
     expect run_command("fit in.csv bad.csv --max-bytes 1").stderr.contains("needs 133 bytes")
   })
 }
 
 test "a pack doesn't replace another timetable" with scenarios {
   january = csv_text([trip("A B", [480, 485], "2027-01-11", "7")])
-  command = each("write", "write-old", "fit --max-bytes 999")
-  with_tool(() => {
+  command = each_saving_command()
+  with_timetable(line55, () => {
     write_file("feb.csv", csv_text([trip("A B", [420, 425], "2027-02-01", "7")]))
     write_file("jan.csv", january)
     expect run_command("{command} feb.csv jan.csv")
-      == refusal("jan.csv", "it isn't a pack, so it wasn't replaced")
+      == file_refusal("jan.csv", "it isn't a pack, so it wasn't replaced")
     expect read_file("jan.csv") == january
 
     write_file("empty.pack", "")
@@ -133,15 +118,15 @@ test "a file is replaced just if it's empty or begins as a pack does" with scena
     ("bstp\x01", false),
     (" BSTP\x01", false),
   )
-  command = each("write", "write-old", "fit --max-bytes 999")
-  with_tool(() => {
+  command = each_saving_command()
+  with_timetable(line55, () => {
     write_file("out.pack", contents)
     ended = run_command("{command} in.csv out.pack")
     if is_replaced {
       expect ended.exit_code == 0 and ended == run_command("{command} in.csv fresh.pack")
       expect read_file_bytes("out.pack") == read_file_bytes("fresh.pack")
     } else {
-      expect ended == refusal("out.pack", "it isn't a pack, so it wasn't replaced")
+      expect ended == file_refusal("out.pack", "it isn't a pack, so it wasn't replaced")
       expect read_file("out.pack") == contents
     }
   })
@@ -149,11 +134,11 @@ test "a file is replaced just if it's empty or begins as a pack does" with scena
 
 test "a file that can be written but not read isn't replaced" with scenarios {
   contents = each("", earlier_pack, line55)
-  with_tool(() => {
+  with_timetable(line55, () => {
     write_file("out.pack", contents)
     main_host().run_function(() => file_details.chmod("out.pack", 0o200))
-    expect run_command("{each("write", "write-old", "fit --max-bytes 999")} in.csv out.pack")
-      == refusal("out.pack", "access is denied")
+    expect run_command("{each_saving_command()} in.csv out.pack")
+      == file_refusal("out.pack", "access is denied")
     expect read_file("out.pack") == contents
   })
 }
@@ -164,7 +149,7 @@ test "compare exits with 1 and lists what differs" with scenarios {
     + trip: sunday line 55, Kumpula 09:00, Koskela 09:05 (no boarding)
 
     """
-  with_tool(() => {
+  with_timetable(line55, () => {
     write_file("more.csv", "{line55}9,sunday,55,Kumpula,9:00,yes\n9,sunday,55,Koskela,9:05,no\n")
     expect run_command("write-old in.csv a") == CommandResult {}
     expect run_command("write-old more.csv b") == CommandResult {}
@@ -175,7 +160,7 @@ test "compare exits with 1 and lists what differs" with scenarios {
 
 test "write saves a smaller pack with the same departures" with scenarios {
   same = "Both packs have the same trips, and the same 30 departures at 5 stops.\n"
-  with_tool(() => {
+  with_timetable(line55, () => {
     expect run_command("write in.csv new.pack")
       == CommandResult { stderr: "{same}Wrote 133 bytes, where the old writer takes 253.\n" }
     expect run_command("departures new.pack Kumpula") == CommandResult { stdout: from_kumpula }
@@ -223,8 +208,7 @@ test "an untidy export is packed exactly, and one changed boarding rule shows" w
 
     """
   same = "Both packs have the same trips, and the same 5 departures at 3 stops.\n"
-  with_tool(() => {
-    write_file("in.csv", export.replace("\n", "\r\n"))
+  with_timetable(export.replace("\n", "\r\n"), () => {
     written = run_command("write in.csv new.pack")
     expect written.exit_code == 0 and written.stdout == ""
     expect written.stderr.contains("Wrote 79 bytes") and read_file_bytes("new.pack")?.size == 79
@@ -247,8 +231,7 @@ test "a stop's departures are the timetable's, by day and then by time" (
   stop = trips[0].calls[0].stop
   expected = departures_from(stop, trips)
     .sorted_by(one => (one.day[..], one.minute, one.line[..], one.destination[..], one.can_board))
-  with_tool(() => {
-    write_file("in.csv", csv_text(trips))
+  with_timetable(csv_text(trips), () => {
     expect run_command("write in.csv out.pack").exit_code == 0
     expect run_command("departures out.pack {stop}")
       == CommandResult { stdout: expected.map(one => "{one.description()}\n").join("") }
@@ -256,11 +239,8 @@ test "a stop's departures are the timetable's, by day and then by time" (
 }
 
 test "names that differ in case or spaces are different stops" with scenarios {
-  with_tool(() => {
-    write_file(
-      "in.csv",
-      "{csv_header}1,sat,7,A,7:00,yes\n1,sat,7,a,7:01,yes\n1,sat,7,A ,7:02,yes\n",
-    )
+  rows = "1,sat,7,A,7:00,yes\n1,sat,7,a,7:01,yes\n1,sat,7,A ,7:02,yes\n"
+  with_timetable("{csv_header}{rows}", () => {
     expect run_command("write in.csv out.pack").stderr.contains("2 departures at 3 stops")
     expect run_command("departures out.pack A")
       == CommandResult { stdout: "sat 07:00 line 7 to A \n" }
@@ -268,8 +248,7 @@ test "names that differ in case or spaces are different stops" with scenarios {
 }
 
 test "a name can't control the terminal, or add a line" with scenarios {
-  with_tool(() => {
-    write_file("in.csv", "{csv_header}1,sat,7,A,7:00,yes\n1,sat,7,\"B\x1b[2J\nC\",7:01,yes\n")
+  with_timetable("{csv_header}1,sat,7,A,7:00,yes\n1,sat,7,\"B\x1b[2J\nC\",7:01,yes\n", () => {
     expect run_command("write in.csv out.pack").exit_code == 0
     expect run_command("departures out.pack A")
       == CommandResult { stdout: "sat 07:00 line 7 to B\u{fffd}[2J\u{fffd}C\n" }
@@ -278,32 +257,25 @@ test "a name can't control the terminal, or add a line" with scenarios {
 
 test "a pack that differs from the old writer's isn't saved" with scenarios {
   Legacy.write.answer_next(Legacy.write([trip("A B", [0, 6])]))
-  with_tool(() => {
-    write_file("in.csv", csv_text([trip("A B", [0, 5])]))
-    write_file("out.pack", earlier_pack)
-    expect run_command("write in.csv out.pack") == CommandResult {
+  with_timetable(csv_text([trip("A B", [0, 5])]), () => {
+    expect run_over_earlier_pack("write") == CommandResult {
       exit_code: 1,
       stdout: "+ trip: weekday line 55, A 00:00, B 00:05\n- trip: weekday line 55, A 00:00, B 00:06\n",
       stderr: "stoppack: the new pack differs from the old writer's, so it wasn't saved\n",
     }
-
-    expect read_file("out.pack") == earlier_pack
   })
 }
 
 test "the old writer's pack isn't saved when it's smaller for having lost a trip" with scenarios {
   trips = [trip("A B", [0, 5]), trip("C D", [1450, 1455])]
   Legacy.write.answer_next(Legacy.write(trips[..each(1, 0)]))
-  with_tool(() => {
-    write_file("in.csv", csv_text(trips))
-    write_file("out.pack", earlier_pack)
-    expect run_command("{each("write", "fit --max-bytes 999")} in.csv out.pack").exit_code == 1
-    expect read_file("out.pack") == earlier_pack
+  with_timetable(csv_text(trips), () => {
+    expect run_over_earlier_pack(each("write", "fit --max-bytes 999")).exit_code == 1
   })
 }
 
 test "whatever fails, the pack is the earlier one or the new one" with scenarios {
-  with_tool(() => {
+  with_timetable(line55, () => {
     expect run_command("write-old in.csv out.pack") == CommandResult {}
     check_all_or_nothing("{each("write", "fit --max-bytes 999")} in.csv out.pack")
   })
@@ -320,19 +292,11 @@ test "two commands at once act as if one ran after the other" (
   first: Concurrent,
   second: Concurrent,
 ) with scenarios {
-  with_tool(() => check_concurrent(first.arguments, second.arguments))
-}
-
-// Runs `fit` on in.csv, which has to refuse for this reason, and leave the earlier pack alone.
-fn expect_fit_refuses(options: Str, reason: Str) {
-  write_file("kept.pack", earlier_pack)
-  expect run_command("fit in.csv kept.pack {options}")
-    == CommandResult { exit_code: 2, stderr: "stoppack: {reason}\n" }
-  expect read_file("kept.pack") == earlier_pack
+  with_timetable(line55, () => check_concurrent(first.arguments, second.arguments))
 }
 
 test "fit does what write does, if no line is chosen and the pack just fits" with scenarios {
-  with_tool(() => {
+  with_timetable(line55, () => {
     expect run_command("fit in.csv a --max-bytes 133") == run_command("write in.csv b")
     expect read_file_bytes("a") == read_file_bytes("b")
     expect_fit_refuses("--max-bytes 132", "the pack needs 133 bytes, but --max-bytes is 132")
@@ -346,8 +310,7 @@ test "fit keeps all trips of the chosen lines, whatever their days are called" w
     trip("B C", [1500, 1510], "saturday", "55N"),
   ]
   lines = each("--line 55N", "--line 55N --line 55N")
-  with_tool(() => {
-    write_file("in.csv", csv_text(trips))
+  with_timetable(csv_text(trips), () => {
     fitted = run_command("fit in.csv out.pack --max-bytes 73 {lines}")
     expect fitted.exit_code == 0
       and fitted.stdout == ""
@@ -360,7 +323,7 @@ test "fit keeps all trips of the chosen lines, whatever their days are called" w
 
 test "fit names a line that the timetable doesn't have" with scenarios {
   line = each("5", "55n", "55,55N")
-  with_tool(() => {
+  with_timetable(line55, () => {
     expect_fit_refuses(
       "--max-bytes 999 --line 55 --line {line}",
       "the timetable has no line \"{line}\"",
@@ -369,8 +332,7 @@ test "fit names a line that the timetable doesn't have" with scenarios {
 }
 
 test "fit refuses a bad row on a line that wasn't chosen" with scenarios {
-  with_tool(() => {
-    write_file("in.csv", "{line55}9,friday,7,A,7:00,yes\n")
+  with_timetable("{line55}9,friday,7,A,7:00,yes\n", () => {
     expect_fit_refuses(
       "--max-bytes 999 --line 55",
       "\"in.csv\": line 40: the trip has only one stop",
@@ -380,7 +342,7 @@ test "fit refuses a bad row on a line that wasn't chosen" with scenarios {
 
 test "fit needs a size that's a whole number, and at least 1" with scenarios {
   size = each("", "--max-bytes 0", "--max-bytes -1", "--max-bytes 999.5", "--max-bytes 1k")
-  with_tool(() => {
+  with_timetable(line55, () => {
     refused = run_command("fit in.csv out.pack {size}")
     expect refused.exit_code == 2 and refused.stderr.lines()[0].contains("--max-bytes")
     expect read_file_bytes("out.pack") is none
@@ -395,11 +357,9 @@ test "fit refuses a second size or first date, even an equal one" with scenarios
     ("--max-bytes 999 --from 2027-01-01 --from 2027-01-02", "--from"),
     ("--from 2027-01-01 --max-bytes 999 --from=2027-01-01", "--from"),
   )
-  with_trips(new_year(), () => {
-    write_file("out.pack", earlier_pack)
-    refused = run_command("fit in.csv out.pack {options}")
+  with_timetable(csv_text(new_year()), () => {
+    refused = run_over_earlier_pack("fit", options)
     expect refused.exit_code == 2 and refused.stderr.contains("{repeated} was given twice")
-    expect read_file("out.pack") == earlier_pack
   })
 }
 
@@ -418,7 +378,7 @@ test "fit refuses for a stop first, and then a date, a line, a short trip and th
     ("--line 7 --from 2027-01-01 --closed D", short),
     ("--line 7 --closed D", short),
   )
-  with_trips(new_year(), () => expect_fit_refuses("--max-bytes 1 {options}", reason))
+  with_timetable(csv_text(new_year()), () => expect_fit_refuses("--max-bytes 1 {options}", reason))
 }
 
 fn new_year() -> List<Trip> {
@@ -435,10 +395,6 @@ fn new_year() -> List<Trip> {
     trip("A B! C", [1465, 1470, 1480], "2027-01-03", "55N"),
     trip("A B C", [420, 425, 435], "2027-01-04", "55"),
   ]
-}
-
-fn with_trips(trips: [Trip], scene: fn()) {
-  scenarios.run(main, autostart: false, files: [("in.csv", csv_text(trips))], scene)
 }
 
 test "fit covers the whole dates that fit, and keeps last night's buses" with scenarios {
@@ -458,7 +414,7 @@ test "fit covers the whole dates that fit, and keeps last night's buses" with sc
 
     """
   third = "2027-01-03 09:05 line 55 to C\n2027-01-03 24:30 line 55N to C (no boarding)\n"
-  with_trips(new_year(), () => {
+  with_timetable(csv_text(new_year()), () => {
     expect run_command("{command} --max-bytes 139") == CommandResult { stderr: summary }
     expect run_command("departures out.pack B").stdout == "{through_second}{third}"
 
@@ -474,7 +430,7 @@ test "fit covers the whole dates that fit, and keeps last night's buses" with sc
 
 test "fit says why it can't start from a date" with scenarios {
   outside = "is outside the timetable's dates, 2026-12-30 to 2027-01-04"
-  with_trips(new_year(), () => {
+  with_timetable(csv_text(new_year()), () => {
     expect_fit_refuses(
       "--max-bytes 105 --line 55 --line 55N --from 2027-01-01",
       "the pack for 2027-01-01 alone needs 106 bytes",
@@ -498,7 +454,7 @@ test "fit refuses a pack with only last night's buses" with scenarios {
     trip("A B C", [1430, 1445, 1455], "2027-01-10", "7"),
     trip("C D", [420, 425], "2027-01-12", "8"),
   ]
-  with_trips(trips, () => {
+  with_timetable(csv_text(trips), () => {
     expect_fit_refuses(
       "--max-bytes 999 --line 7 --from 2027-01-11",
       "the pack for 2027-01-11 to 2027-01-12 would have no trips",
@@ -524,7 +480,7 @@ test "fit refuses a pack with only last night's buses" with scenarios {
 test "fit names a day that isn't a date, even on a line that wasn't chosen" with scenarios {
   trips = [trip("A B", [420, 425], "2027-02-28", "55"), trip("B D", [480, 490], "2027-02-29", "7")]
   (from, bad) = each(("2027-02-28", "2027-02-29"), ("2027-2-28", "2027-2-28"))
-  with_trips(trips, () => {
+  with_timetable(csv_text(trips), () => {
     expect_fit_refuses(
       "--max-bytes 1000 --line 55 --from {from}",
       "--from needs real dates, written YYYY-MM-DD, and \"{bad}\" isn't one",
@@ -535,7 +491,7 @@ test "fit names a day that isn't a date, even on a line that wasn't chosen" with
 test "fit covers every date if that fits, though the first date alone wouldn't" with scenarios {
   stops = "ABCDEFGHIJKLMNOPQRST".char_list().map(letter => "{letter}")
   parts = List.filled_by(10, at => trip(stops[at..at + 10].join(" "), [0; 10], "2027-01-01"))
-  with_trips(parts, () => {
+  with_timetable(csv_text(parts), () => {
     expect_fit_refuses(
       "--max-bytes 250 --from 2027-01-01",
       "the pack for 2027-01-01 alone needs 287 bytes",
@@ -550,7 +506,7 @@ test "fit covers every date if that fits, though the first date alone wouldn't" 
 test "fit doesn't say that it covers any dates if the packs differ" with scenarios {
   wrong = Legacy.write([trip("A B", [0, 6], "2027-01-01")])
   for _ in 0..2 { Legacy.write.answer_next(wrong) }  // One is measured, and the other compared.
-  with_trips([trip("A B", [0, 5], "2027-01-01")], () => {
+  with_timetable(csv_text([trip("A B", [0, 5], "2027-01-01")]), () => {
     fitted = run_command("fit in.csv out.pack --max-bytes 999 --from 2027-01-01")
     expect fitted.exit_code == 1 and fitted.stderr.ends_with("so it wasn't saved\n")
     expect read_file_bytes("out.pack") is none
@@ -560,7 +516,7 @@ test "fit doesn't say that it covers any dates if the packs differ" with scenari
 test "fit crosses the longest gap between dates" with scenarios {
   trips = [trip("A B", [0, 5], "0000-01-01"), trip("A B", [0, 5], "9999-12-31")]
   command = "fit in.csv out.pack --from 0000-01-01"
-  with_trips(trips, () => {
+  with_timetable(csv_text(trips), () => {
     expect run_command("{command} --max-bytes 68").stderr
       .ends_with("Covers 0000-01-01 to 9999-12-30.\nCovering 9999-12-31 too would take 69 bytes.\n")
     expect run_command("{command} --max-bytes 69").stderr.ends_with("to 9999-12-31.\n")
@@ -585,12 +541,13 @@ test "fit leaves out closed stops on every line and day, and each time round a l
     saturday 09:14 line 8 to A
 
     """
-  with_trips(trips, () => {
+  with_timetable(csv_text(trips), () => {
     fitted = run_command("fit in.csv out.pack --max-bytes 1000 {options}")
     expect fitted.exit_code == 0 and fitted.stdout == ""
     expect fitted.stderr.contains("the same 8 departures at 3 stops.\nWrote")
     expect run_command("departures out.pack C") == CommandResult { stdout: from_c }
-    expect run_command("departures out.pack B") == refusal("out.pack", "it has no stop named B")
+    expect run_command("departures out.pack B")
+      == file_refusal("out.pack", "it has no stop named B")
 
     expect_fit_refuses("--max-bytes 1000 --closed Kumpula", "the timetable has no stop \"Kumpula\"")
   })
@@ -611,7 +568,7 @@ test "more dates fit without a closed stop, and a bus that's bound for it is kep
     2027-01-12 07:15 line 55 to D
 
     """
-  with_trips(trips, () => {
+  with_timetable(csv_text(trips), () => {
     expect run_command("{command}").stderr.contains("Covers 2027-01-11 to 2027-01-11.")
 
     fitted = run_command("{command} --closed Koskela")
@@ -628,7 +585,7 @@ test "a pack may repeat a call, if it's an existing one or a stop between them i
     with scenarios {
   board = CommandResult { stdout: "weekday 07:00 line 55 to C\n".repeat(2) }
   existing = Legacy.write([trip("A A C", [420, 420, 425])])
-  with_trips([trip("A B A C", [420, 420, 420, 425])], () => {
+  with_timetable(csv_text([trip("A B A C", [420, 420, 420, 425])]), () => {
     write_file("old.pack", existing)
     expect run_command("departures old.pack A") == board
     expect run_command("fit in.csv new.pack --max-bytes 999 --closed B").exit_code == 0
@@ -641,8 +598,7 @@ test "a trip keeps its place in the timetable's order, even if its first row is 
   closed_row = "1,friday,7,A,7:00,yes\n"
   first = "1,friday,7,B,7:05,yes\n1,friday,7,C,7:10,yes\n"
   second = "2,friday,8,D,7:01,yes\n2,friday,8,E,7:03,yes\n"
-  with_tool(() => {
-    write_file("in.csv", "{csv_header}{closed_row}{second}{first}")
+  with_timetable("{csv_header}{closed_row}{second}{first}", () => {
     write_file("in_order.csv", "{csv_header}{first}{second}")
     write_file("row_deleted.csv", "{csv_header}{second}{first}")
     expect run_command("fit in.csv out.pack --max-bytes 999 --closed A").exit_code == 0
@@ -655,8 +611,7 @@ test "a trip keeps its place in the timetable's order, even if its first row is 
 
 test "fit refuses a bad row at a closed stop" with scenarios {
   rows = "1,friday,55,A,07:00,yes\n1,friday,55,B,07:04,maybe\n1,friday,55,C,07:07,yes\n"
-  with_tool(() => {
-    write_file("in.csv", "{csv_header}{rows}")
+  with_timetable("{csv_header}{rows}", () => {
     expect_fit_refuses(
       "--max-bytes 1000 --closed B",
       "\"in.csv\": line 3: boarding isn't yes or no",
@@ -667,7 +622,7 @@ test "fit refuses a bad row at a closed stop" with scenarios {
 test "fit refuses a trip with too few open stops, but only if the pack would have it"
     with scenarios {
   reason = "--closed would leave a trip with fewer than two stops: 2026-12-31 24:10 line 7 from B"
-  with_trips(new_year(), () => {
+  with_timetable(csv_text(new_year()), () => {
     expect_fit_refuses("--max-bytes 999 --closed D", reason)
     expect_fit_refuses("--max-bytes 999 --closed D --closed B", reason)
     expect_fit_refuses("--max-bytes 999 --closed D --from 2027-01-01", reason)
@@ -688,7 +643,7 @@ test "a short trip blocks its own date and those it runs into, whatever the limi
   ]
   options = "--max-bytes {each(20, 999)} --closed C"
   reason = "would leave a trip with fewer than two stops: 2027-01-02 23:50 line 55 from B"
-  with_trips(trips, () => {
+  with_timetable(csv_text(trips), () => {
     for from in ["", "--from 2027-01-02", "--from 2027-01-03"] {
       expect_fit_refuses("{options} {from}", "--closed {reason}")
     }
@@ -709,8 +664,7 @@ test "a short trip blocks its own date and those it runs into, whatever the limi
 test "a short trip's names can't control the terminal, or add a line" with scenarios {
   rows = "1,2027-01-01,7,A,7:00,yes\n1,2027-01-01,7,C,7:05,yes\n"
     + "2,2027-01-02,7,\"A\x1b[8m\nZ\",7:00,yes\n2,2027-01-02,7,B,7:05,yes\n"
-  with_tool(() => {
-    write_file("in.csv", "{csv_header}{rows}")
+  with_timetable("{csv_header}{rows}", () => {
     expect run_command("fit in.csv out.pack --max-bytes 999 --from 2027-01-01 --closed B").stderr
       .ends_with("line 7 from A\u{fffd}[8m\u{fffd}Z.\n")
   })
@@ -726,7 +680,7 @@ test "fit ends before a date with a short trip, however much room there is" with
   ending = "Covers 2027-01-10 to 2027-01-10.\nCovering 2027-01-11 too would leave a trip with "
     + "fewer than two stops: 2027-01-11 07:00 line 7 from A.\n"
   options = "--max-bytes {each(70, 69, 999)} --from 2027-01-10 --closed B"
-  with_trips(trips[..each(3, 4)], () => {
+  with_timetable(csv_text(trips[..each(3, 4)]), () => {
     fitted = run_command("fit in.csv out.pack {options}")
     expect fitted.exit_code == 0 and fitted.stdout == "" and fitted.stderr.ends_with(ending)
     expect run_command("departures out.pack C").stdout == "2027-01-10 07:00 line 8 to D\n"
@@ -807,18 +761,17 @@ fn expect_fit_matches_model(trips: [Trip], request: FitRequest, closed: [Text]) 
     sizes[first] <= limit and day < reach and sizes[day] <= limit < sizes[day + 1]
   })
 
-  with_trips(trips, () => {
-    write_file("out.pack", earlier_pack)
+  with_timetable(csv_text(trips), () => {
     lines = if is_one_line { "--line {trips[0].line}" } else { "" }
     stops = closed.map(stop => "--closed {stop}").join(" ")
     fitted =
-      run_command("fit in.csv out.pack --max-bytes {limit} --from {week[first]} {lines} {stops}")
+      run_over_earlier_pack("fit", "--max-bytes {limit} --from {week[first]} {lines} {stops}")
     named =
       blockers.map(closures.short_trip_reason).first_where(text => fitted.stderr.contains(text))
     if fitted.exit_code != 0 {
       expect valid_ends.is_empty() or not has_service(chosen, first, valid_ends[0])
       expect reach >= first or named is not none
-      expect fitted.exit_code == 2 and read_file("out.pack") == earlier_pack
+      expect fitted.exit_code == 2
       return
     }
 
@@ -840,7 +793,7 @@ fn expect_fit_matches_model(trips: [Trip], request: FitRequest, closed: [Text]) 
     }
 
     expect fitted == CommandResult { stderr: summary }
-    expect read_file_bytes("out.pack") == read_file_bytes("part.pack")
+    expect read_file_bytes("vehicle.pack") == read_file_bytes("part.pack")
   })
 }
 
@@ -892,7 +845,7 @@ test "more room never turns a saved pack into a refusal, and a quoted size cover
   opening = trip("A B C D", [420, 425, 430, 435], "2028-02-25")
   trips = ([one] + others).flat_map(sketch => sketch.trips()) + [opening]
   command = "fit in.csv out.pack --from {opening.day} --closed {closable[closed_at]} --max-bytes"
-  with_trips(trips, () => {
+  with_timetable(csv_text(trips), () => {
     var message = run_command("{command} 1").stderr, covered = ""
     while quoted_size(message) is some(size) {
       fitted = run_command("{command} {size}")
