@@ -18,6 +18,23 @@ pub fn trip(stops: Str, minutes: [Int], day: Str = "weekday", line: Str = "55") 
 
 pub fn date(text: Str) -> Date { Date.parse(text) else panic("a test names real dates") }
 
+// Three lines over six dates, with night buses that reach the first of January, or just miss it.
+pub fn new_year() -> List<Trip> {
+  [
+    trip("A B C", [1465, 1470, 1480], "2026-12-30", "55N"),
+    trip("A B C", [2870, 2875, 2885], "2026-12-30", "55N"),
+    trip("A B C", [1424, 1429, 1439], "2026-12-31", "55"),
+    trip("A B! C", [1425, 1430, 1440], "2026-12-31", "55N"),
+    trip("B D", [1450, 1460], "2026-12-31", "7"),
+    trip("A B C", [420, 425, 435], "2027-01-01", "55"),
+    trip("A B C", [450, 455, 465], "2027-01-01", "55"),
+    trip("B D", [480, 490], "2027-01-02", "7"),
+    trip("B C", [545, 555], "2027-01-03", "55"),
+    trip("A B! C", [1465, 1470, 1480], "2027-01-03", "55N"),
+    trip("A B C", [420, 425, 435], "2027-01-04", "55"),
+  ]
+}
+
 pub type Few = Int where 0 <= it <= 3
 
 // Some trips along one road, which loops back to B. A sketch has few choices, so that generated
