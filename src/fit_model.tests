@@ -1,14 +1,142 @@
 // Tries `fit` on drawn weeks of trips, against a slow, plain model.
 import server/scenarios { CommandResult, read_file_bytes, run_command, write_file }
-import ./closures
+import ./legacy { Legacy }
 import ./samples { Few, Sketch, csv_text, sketched_trips, trip }
 import ./scenes { run_over_earlier_pack, with_timetable }
-import ./timetable { Call, Trip }
+import ./timetable { Call, Trip, time_text }
 import ./writers
 
 const week: List<Text> = [
   "2028-02-26", "2028-02-27", "2028-02-28", "2028-02-29", "2028-03-01", "2028-03-02", "2028-03-03",
 ]
+
+// What one run of `fit --from` is asked for. Its days are positions in `week`, so that the model
+// needs no calendar.
+data Job { trips: List<Trip>, line: Text?, closed: List<Text>, first: Int }
+
+// A day on which the pack may end, and what `fit` says if it does.
+data Ending { last: Int, report: Text }
+
+// This is the model. There may be several answers, as several dates may fit where the next one
+// wouldn't, and a date may have several short trips.
+fn Job.allowed_endings(self, max_bytes: Int) -> List<Ending> {
+  reach = @reach() else return []
+  if @size_through(reach) <= max_bytes {
+    if reach == @final_day() { return [@ending(reach, none)] }
+    return @short_trips_through(reach + 1).map(one => @ending(reach, short_trip_note(one)))
+  }
+
+  if @size_through(@first) > max_bytes { return [] }
+
+  var endings = List<Ending>()
+  for last in @first..reach {
+    next_size = @size_through(last + 1)
+    if @size_through(last) <= max_bytes < next_size {
+      endings.push(@ending(last, "would take {next_size.with_commas()} bytes"))
+    }
+  }
+
+  endings
+}
+
+// The latest day that a pack with no short trip can end on.
+fn Job.reach(self) -> Int? {
+  for last in reverse @first..=@final_day() {
+    if @short_trips_through(last).is_empty() { return last }
+  }
+
+  none
+}
+
+fn Job.ending(self, last: Int, note: Text?) -> Ending {
+  var report = "Covers {week[@first]} to {week[last]}.\n"
+  if note is some(reason) { report.add("Covering {week[last + 1]} too {reason}.\n") }
+  Ending { last, report }
+}
+
+fn short_trip_note(one: Trip) -> Text {
+  "would leave a trip with fewer than two stops: "
+    + "{one.day} {time_text(one.calls[0].minute)} line {one.line} from {one.calls[0].stop}"
+}
+
+// These still have their calls at closed stops.
+fn Job.trips_through(self, last: Int) -> List<Trip> {
+  @trips.filter(one => {
+    day = day_of(one)
+    is_running = one.calls.any(call => call.minute >= 1440 * (@first - day))
+    (@line is none or @line == one.line) and (@first <= day <= last or day < @first and is_running)
+  })
+}
+
+fn Job.short_trips_through(self, last: Int) -> List<Trip> {
+  @trips_through(last).filter(one => is_short(one, @closed))
+}
+
+fn Job.has_service_through(self, last: Int) -> Bool {
+  @trips_through(last).any(one => day_of(one) >= @first)
+}
+
+fn Job.size_through(self, last: Int) -> Int {
+  saved_size(without_stops(@trips_through(last), @closed))
+}
+
+fn Job.final_day(self) -> Int { @trips.map(day_of).max() else panic("every job has a trip") }
+
+fn day_of(one: Trip) -> Int { week.find(one.day) else panic("every trip is in the week") }
+
+fn open_calls(one: Trip, closed: [Text]) -> List<Call> {
+  one.calls.filter(call => not closed.has(call.stop))
+}
+
+fn is_short(one: Trip, closed: [Text]) -> Bool { open_calls(one, closed).size < 2 }
+
+fn without_stops(trips: [Trip], closed: [Text]) -> List<Trip> {
+  require not trips.any(one => is_short(one, closed))
+
+  trips.map(one => Trip { ..one, calls: open_calls(one, closed) })
+}
+
+fn saved_size(trips: [Trip]) -> Int {
+  min(Legacy.write(trips).size, writers.factored_file(trips).size)
+}
+
+fn expect_fit_matches_model(job: Job, max_bytes: Int) {
+  endings = job.allowed_endings(max_bytes)
+  with_timetable(csv_text(job.trips), () => {
+    fitted = run_over_earlier_pack("fit", "--max-bytes {max_bytes} {job.options()}")
+    if fitted.exit_code == 0 {
+      expect_allowed_pack(job, endings, fitted)
+    } else {
+      expect_allowed_refusal(job, endings, fitted)
+    }
+  })
+}
+
+fn Job.options(self) -> Text {
+  var options = "--from {week[@first]}"
+  if @line is some(name) { options.add(" --line {name}") }
+  for stop in @closed { options.add(" --closed {stop}") }
+  options
+}
+
+fn expect_allowed_pack(job: Job, endings: [Ending], fitted: CommandResult) {
+  ending = endings.first_where(allowed => fitted.stderr.ends_with(allowed.report))
+    else panic("fit ended on a wrong date, or gave a wrong reason")
+  expect job.has_service_through(ending.last)
+
+  write_file("part.csv", csv_text(without_stops(job.trips_through(ending.last), job.closed)))
+  summary = run_command("write part.csv part.pack").stderr
+  expect fitted == CommandResult { stderr: summary + ending.report }
+  expect read_file_bytes("vehicle.pack") == read_file_bytes("part.pack")
+}
+
+fn expect_allowed_refusal(job: Job, endings: [Ending], fitted: CommandResult) {
+  expect fitted.exit_code == 2
+  expect endings.is_empty() or not job.has_service_through(endings[0].last)
+
+  blockers = job.short_trips_through(job.first)
+  expect blockers.is_empty() or blockers.any(one => fitted.stderr.contains(short_trip_note(one)))
+}
 
 type DayOfWeek = Int where 0 <= it <= 6
 
@@ -27,101 +155,28 @@ fn DatedSketch.trips(self) -> List<Trip> {
   trips
 }
 
-// The trips of a pack that covers these days of the week, worked out without a calendar.
-fn trips_during(trips: [Trip], first: Int, last: Int) -> List<Trip> {
-  trips.filter(one => {
-    day = week.find(one.day) else panic("every trip is in the week")
-    is_running = one.calls.any(call => call.minute >= 1440 * (first - day))
-    first <= day <= last or day < first and is_running
-  })
+data JobSketch { is_one_line: Bool, start: Few, limit_day: DayOfWeek, is_a_byte_under: Bool }
+
+fn JobSketch.job(self, trips: [Trip], closed: [Text]) -> Job {
+  days = trips.map(day_of).sorted()
+  first = min(days[0] + @start, days[days.size - 1])
+  Job { trips, line: if @is_one_line { trips[0].line } else { none }, closed, first }
 }
 
-fn has_service(trips: [Trip], first: Int, last: Int) -> Bool {
-  trips.any(one => week[first..last + 1].has(one.day))
-}
-
-// The trips that keep two or more rows when those at the closed stops are deleted.
-fn without_stops(trips: [Trip], closed: [Text]) -> List<Trip> {
-  trips.filter_map(one => {
-    calls = one.calls.filter(call => not closed.has(call.stop))
-    if calls.size < 2 { none } else { Trip { ..one, calls } }
-  })
-}
-
-fn short_trips(trips: [Trip], closed: [Text]) -> List<Trip> {
-  trips.filter(one => without_stops([one], closed).is_empty())
-}
-
-data FitRequest { is_one_line: Bool, start: Few, limit_day: DayOfWeek, is_a_byte_short: Bool }
-
-fn expect_fit_matches_model(trips: [Trip], request: FitRequest, closed: [Text]) {
-  FitRequest { is_one_line, start, limit_day, is_a_byte_short } = request
-  days = trips.filter_map(one => week.find(one.day)).sorted()
-  final = days[days.size - 1]
-  first = min(days[0] + start, final)
-  chosen = trips.filter(other => not is_one_line or other.line == trips[0].line)
-
-  // No pack reaches a day with a short trip. So this is before `first` if that day's pack has one.
-  var reach = final
-  while reach >= first and not short_trips(trips_during(chosen, first, reach), closed).is_empty() {
-    reach -= 1
-  }
-
-  blockers = short_trips(trips_during(chosen, first, reach + 1), closed)
-
-  // The limit is at the edge of some date's size, where a slip is likeliest.
-  sizes = List.filled_by(week.size, last => {
-    writers.pack_size(without_stops(trips_during(chosen, first, last), closed))
-  })
-
-  limit = sizes[limit_day] - if is_a_byte_short { 1 } else { 0 }
-  valid_ends = List.filled_by(reach + 1 - first, at => first + at).filter(day => {
-    if sizes[reach] <= limit { return day == reach }
-    sizes[first] <= limit and day < reach and sizes[day] <= limit < sizes[day + 1]
-  })
-
-  with_timetable(csv_text(trips), () => {
-    lines = if is_one_line { "--line {trips[0].line}" } else { "" }
-    stops = closed.map(stop => "--closed {stop}").join(" ")
-    fitted =
-      run_over_earlier_pack("fit", "--max-bytes {limit} --from {week[first]} {lines} {stops}")
-    named =
-      blockers.map(closures.short_trip_reason).first_where(text => fitted.stderr.contains(text))
-    if fitted.exit_code != 0 {
-      expect valid_ends.is_empty() or not has_service(chosen, first, valid_ends[0])
-      expect reach >= first or named is not none
-      expect fitted.exit_code == 2
-      return
-    }
-
-    last = valid_ends.first_where(day => fitted.stderr.contains("to {week[day]}."))
-      else panic("fit ended on a wrong date")
-    covered = trips_during(chosen, first, last)
-    served = without_stops(covered, closed)
-    expect served.size == covered.size and has_service(served, first, last)
-
-    write_file("part.csv", csv_text(served))
-    var summary = run_command("write part.csv part.pack").stderr
-    summary.add("Covers {week[first]} to {week[last]}.\n")
-    if last < reach {
-      summary.add(
-        "Covering {week[last + 1]} too would take {sizes[last + 1].with_commas()} bytes.\n"
-      )
-    } else if last < final {
-      summary.add("Covering {week[last + 1]} too {named else panic("fit named no short trip")}.\n")
-    }
-
-    expect fitted == CommandResult { stderr: summary }
-    expect read_file_bytes("vehicle.pack") == read_file_bytes("part.pack")
-  })
+// The limit is at the edge of some date's size, where a slip is likeliest. A date past a short trip
+// has no pack, so we go by its other trips.
+fn JobSketch.max_bytes(self, job: Job) -> Int {
+  packable = job.trips_through(@limit_day).filter(one => not is_short(one, job.closed))
+  saved_size(without_stops(packable, job.closed)) - if @is_a_byte_under { 1 } else { 0 }
 }
 
 test "fit saves what write would for just the covered trips, or has a reason to refuse" (
   one: DatedSketch,
   others: List<DatedSketch>,
-  request: FitRequest,
+  request: JobSketch,
 ) with scenarios {
-  expect_fit_matches_model(([one] + others).flat_map(sketch => sketch.trips()), request, [])
+  job = request.job(([one] + others).flat_map(sketch => sketch.trips()), [])
+  expect_fit_matches_model(job, request.max_bytes(job))
 }
 
 const closable: List<Text> = ["A", "B", "C", "D"]
@@ -129,7 +184,7 @@ const closable: List<Text> = ["A", "B", "C", "D"]
 test "fit --closed saves what write would for just the open stops, or has a reason to refuse" (
   one: DatedSketch,
   others: List<DatedSketch>,
-  request: FitRequest,
+  request: JobSketch,
   closed_at: [Few; 2],
   allows_short_trips: Bool,
 ) with scenarios {
@@ -145,8 +200,9 @@ test "fit --closed saves what write would for just the open stops, or has a reas
   // Many weeks have a trip that's too short, so without this we'd mostly test refusals.
   trips = sketches
     .flat_map(sketch => sketch.trips())
-    .filter(other => allows_short_trips or not without_stops([other], closed).is_empty())
-  expect_fit_matches_model(trips + last_buses, request, closed)
+    .filter(other => allows_short_trips or not is_short(other, closed))
+  job = request.job(trips + last_buses, closed)
+  expect_fit_matches_model(job, request.max_bytes(job))
 }
 
 // The size that `fit` says it would need, to save a pack at all or to cover one more date.
