@@ -9,7 +9,10 @@ import ./pack { Group, Pack, PatternStop }
 import ./sharing { Place }
 import ./timetable { Minute }
 
-const header = "BSTP\x01"
+// A pack of any version begins with this.
+pub const signature = "BSTP"
+
+const header = "{signature}\x01"
 
 pub fn encode(pack: Pack) -> List<u8> {
   claim any names: layout.Names { names.cover(pack) and result == layout.file(pack, names) }

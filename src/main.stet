@@ -10,8 +10,8 @@ import ./coverage { Coverage, Misfit }
 import ./format
 import ./legacy { Legacy, Reader }
 import ./selection { Period }
+import ./storage { BadFile, Target, open_pack, read_timetable }
 import ./timetable { Trip }
-import ./timetable_csv
 import ./timetable_rows
 import ./writers
 
@@ -137,16 +137,16 @@ fn run(command: Command) -> Outcome {
   :done
 }
 
-fn write(source: Path, target: Path) -> Outcome {
+fn write(source: Path, pack_path: Path) -> Outcome {
   claim if succeeds and result == :done { io.save returned _ }
 
-  refuse_to_overwrite(source, target)
+  target = Target.apart_from(source, pack_path)
   (old_file, factored) = writers.both_files(read_timetable(source))
   save_checked(target, old_file, factored)
 }
 
-fn fit(source: Path, target: Path, options: FitOptions) -> Outcome {
-  refuse_to_overwrite(source, target)
+fn fit(source: Path, pack_path: Path, options: FitOptions) -> Outcome {
+  target = Target.apart_from(source, pack_path)
   (trips, covered) = choose_trips(read_timetable(source), options)
   (old_file, factored) = writers.both_files(trips)
   size = writers.smaller_file(old_file, factored).size
@@ -175,7 +175,7 @@ fn choose_trips(take all_trips: List<Trip>, options: FitOptions) -> (List<Trip>,
   (trips, found)
 }
 
-fn save_checked(target: Path, old_file: [u8], factored: [u8]) -> Outcome {
+fn save_checked(target: Target, old_file: [u8], factored: [u8]) -> Outcome {
   claim if succeeds and result == :done { io.save returned _ }
 
   compared = compare_written(old_file, factored)
@@ -186,7 +186,7 @@ fn save_checked(target: Path, old_file: [u8], factored: [u8]) -> Outcome {
   }
 
   new_file = writers.smaller_file(old_file, factored)
-  save_pack(target, new_file)
+  target.save(new_file)
   for line in compared.report() { io.print_error(line) }
   (old_size, new_size) = (old_file.size.with_commas(), new_file.size.with_commas())
   io.print_error("Wrote {new_size} bytes, where the old writer takes {old_size}.")
@@ -201,9 +201,9 @@ fn compare_written(old_file: [u8], new_file: [u8]) -> Comparison {
   }
 }
 
-fn write_old(source: Path, target: Path) {
-  refuse_to_overwrite(source, target)
-  save_pack(target, Legacy.write(read_timetable(source)))
+fn write_old(source: Path, pack_path: Path) {
+  target = Target.apart_from(source, pack_path)
+  target.save(Legacy.write(read_timetable(source)))
 }
 
 fn compare(old_path: Path, new_path: Path) -> Outcome {
@@ -225,12 +225,6 @@ fn print_report(compared: Comparison) {
 // Names come from files, and mustn't be able to control the terminal.
 fn print(line: Str) { Console.print(printf.replace_control_chars(line)) }
 
-type BadFile { path: Path, reason: Text }
-
-BadFile is Shown {
-  fn text(self) -> LogLine { "{@path}: {system.unquoted_line(@reason)}" }
-}
-
 type TooLarge { size: Int, max_bytes: Int }
 
 TooLarge is Shown {
@@ -239,46 +233,4 @@ TooLarge is Shown {
       "the pack needs {@size.with_commas()} bytes, but --max-bytes is {@max_bytes.with_commas()}"
     )
   }
-}
-
-fn refuse_to_overwrite(source: Path, target: Path) {
-  if io.is_same_file(source, target) {
-    fail BadFile { path: target, reason: "the pack would replace the timetable" }
-  }
-}
-
-// This looks at the target last, since an export may have arrived there while the pack was made.
-fn save_pack(target: Path, pack: [u8]) {
-  if not is_replaceable(target) {
-    fail BadFile { path: target, reason: "it isn't a pack, so it wasn't replaced" }
-  }
-
-  io.save(target, pack)
-}
-
-const pack_signature = "BSTP"
-
-fn is_replaceable(path: Path) -> Bool {
-  stat = io.stat(path) else return true
-
-  // Reading one of these could wait forever. A save either sends the pack on, or is refused.
-  if stat.kind is :folder | :pipe | :socket | :char_device { return true }
-
-  // A disk's stated size is 0, so only a read shows that a file is empty.
-  file = io.open(path)
-  file.read_exact(0, 1) is none or file.read_exact(0, pack_signature.size) == pack_signature.bytes
-}
-
-fn read_timetable(path: Path) -> List<Trip> {
-  text = io.read_text(path)
-  trips = timetable_csv.parse(text) catch e { fail BadFile { path, reason: "{e}" } }
-
-  // An export that failed mustn't leave the vehicles with an empty pack.
-  if trips.is_empty() { fail BadFile { path, reason: "it has no trips" } }
-  trips
-}
-
-fn open_pack(path: Path) -> Reader {
-  file = io.read(path)
-  Reader.open(file) catch e { fail BadFile { path, reason: e.message } }
 }
