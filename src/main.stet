@@ -13,7 +13,7 @@ import ./selection { Period }
 import ./storage { BadFile, Target, open_pack, read_timetable }
 import ./timetable { Trip }
 import ./timetable_rows
-import ./writers
+import ./writers { FilePair }
 
 // Writes timetable packs for vehicle computers, and reads them as a vehicle does.
 type Command =
@@ -141,18 +141,18 @@ fn write(source: Path, pack_path: Path) -> Outcome {
   claim if succeeds and result == :done { io.save returned _ }
 
   target = Target.apart_from(source, pack_path)
-  (old_file, factored) = writers.both_files(read_timetable(source))
-  save_checked(target, old_file, factored)
+  pair = FilePair.of(read_timetable(source))
+  save_checked(target, pair)
 }
 
 fn fit(source: Path, pack_path: Path, options: FitOptions) -> Outcome {
   target = Target.apart_from(source, pack_path)
   (trips, covered) = choose_trips(read_timetable(source), options)
-  (old_file, factored) = writers.both_files(trips)
-  size = writers.smaller_file(old_file, factored).size
+  pair = FilePair.of(trips)
+  size = pair.to_save().size
   if size > options.max_bytes { fail TooLarge { size, max_bytes: options.max_bytes } }
 
-  outcome = save_checked(target, old_file, factored)
+  outcome = save_checked(target, pair)
   if outcome == :done and covered is some(dates) { io.print_error(dates.report()) }
   outcome
 }
@@ -175,28 +175,28 @@ fn choose_trips(take all_trips: List<Trip>, options: FitOptions) -> (List<Trip>,
   (trips, found)
 }
 
-fn save_checked(target: Target, old_file: [u8], factored: [u8]) -> Outcome {
+fn save_checked(target: Target, pair: FilePair) -> Outcome {
   claim if succeeds and result == :done { io.save returned _ }
 
-  compared = compare_written(old_file, factored)
+  compared = compare_written(pair)
   if not compared.is_same() {
     print_report(compared)
     Log.line("stoppack: the new pack differs from the old writer's, so it wasn't saved")
     return :packs_differ
   }
 
-  new_file = writers.smaller_file(old_file, factored)
-  target.save(new_file)
+  saved = pair.to_save()
+  target.save(saved)
   for line in compared.report() { io.print_error(line) }
-  (old_size, new_size) = (old_file.size.with_commas(), new_file.size.with_commas())
-  io.print_error("Wrote {new_size} bytes, where the old writer takes {old_size}.")
+  (old_size, saved_size) = (pair.old_file.size.with_commas(), saved.size.with_commas())
+  io.print_error("Wrote {saved_size} bytes, where the old writer takes {old_size}.")
   :done
 }
 
-fn compare_written(old_file: [u8], new_file: [u8]) -> Comparison {
-  claim if result.is_same() { read_alike(old_file, new_file) }
+fn compare_written(pair: FilePair) -> Comparison {
+  claim if result.is_same() { read_alike(pair.old_file, pair.factored) }
 
-  Comparison.of(Reader.open(old_file), Reader.open(new_file)) catch e {
+  Comparison.of(Reader.open(pair.old_file), Reader.open(pair.factored)) catch e {
     panic("the old reader refused a pack that was just made: {e.message}")
   }
 }

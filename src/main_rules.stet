@@ -44,7 +44,9 @@ spec fn was_checked(file: [u8]) -> Bool {
   last Legacy.write(trips) returned reference and any writers.factored_file(_) returned exact {
     format.lists_exactly(exact, trips)
       and (file == reference or file == exact)
-      and last compare_written(reference, exact) returned found
+      and last compare_written(pair) returned found
+      and pair.old_file == reference
+      and pair.factored == exact
       and found.is_same()
   }
 }

@@ -5,22 +5,30 @@ import ./legacy { Legacy }
 import ./pack { Pack }
 import ./timetable { Trip }
 
+pub type FilePair {
+  pub readonly old_file: List<u8>,
+  pub readonly factored: List<u8>,
+  saves_old_file: Bool,
+}
+  claim @saves_old_file == (@factored.size > @old_file.size)
+
+pub fn FilePair.of(trips: [Trip]) -> FilePair {
+  old_file = Legacy.write(trips)
+  factored = factored_file(trips)
+
+  // An offset far into a long profile can take more bytes than sharing that profile saves.
+  saves_old_file = factored.size > old_file.size
+  FilePair { old_file, factored, saves_old_file }
+}
+
+pub fn FilePair.to_save(self) -> [u8] {
+  claim result.size <= @old_file.size
+
+  if @saves_old_file { @old_file } else { @factored }
+}
+
 // The size of the file that `write` would save.
-pub fn pack_size(trips: [Trip]) -> Int {
-  (old_file, factored) = both_files(trips)
-  smaller_file(old_file, factored).size
-}
-
-pub fn both_files(trips: [Trip]) -> (List<u8>, List<u8>) {
-  (Legacy.write(trips), factored_file(trips))
-}
-
-// An offset far into a long profile can take more bytes than sharing that profile saves.
-pub fn smaller_file(old_file: [u8], factored: [u8]) -> [u8] {
-  claim result.size <= old_file.size
-
-  if factored.size > old_file.size { old_file } else { factored }
-}
+pub fn pack_size(trips: [Trip]) -> Int { FilePair.of(trips).to_save().size }
 
 pub fn factored_file(trips: [Trip]) -> List<u8> {
   claim format.lists_exactly(result, trips)
