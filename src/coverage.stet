@@ -1,8 +1,6 @@
 // Finds how many dates a pack can cover within a size.
 part coverage_rules
 
-import printf
-import system
 import time { Date }
 import ./closures
 import ./selection { Period }
@@ -14,22 +12,8 @@ pub data Coverage { period: Period, obstacle: Obstacle? }
 
 pub type Obstacle = too_large(size: Int) | short_trip(Trip)
 
-pub type Misfit = first_date_too_large(Date, Int) | no_trips(Coverage)
-
-pub Misfit is Shown {
-  fn text(self) -> LogLine {
-    system.unquoted_line(match self {
-      :first_date_too_large(date, size) =>
-        "the pack for {date} alone needs {size.with_commas()} bytes"
-      :no_trips(found) => {
-        reason = "the pack for {found.period.description()} would have no trips"
-        if found.next_date_note() is some(note) { "{reason}. {note}" } else { reason }
-      }
-    })
-  }
-}
-
-// Covers all that can be covered, or else ends on a date that fits where one more wouldn't.
+// Covers all that can be covered, or else ends on a date that fits where one more wouldn't. If an
+// obstacle keeps out even the first date, it fails with that.
 //
 // One more date can make a pack smaller, so this never infers one size from another. It closes in
 // from a period that was found to fit and a longer one that was found not to.
@@ -42,7 +26,7 @@ pub fn Coverage.find(trips: [Trip], closed: Set<Text>, wanted: Period, max_bytes
 
   periods = candidates(trips, longest.period)
   first_size = if periods.size == 1 { long_size } else { measure(trips, closed, periods[0]) }
-  if first_size > max_bytes { fail Misfit.first_date_too_large(wanted.first, first_size) }
+  if first_size > max_bytes { fail Obstacle.too_large(first_size) }
 
   var short = 0, long = periods.size - 1
   while long - short > 1 {
@@ -73,7 +57,7 @@ fn Coverage.longest(trips: [Trip], closed: Set<Text>, wanted: Period) -> Coverag
     else return Coverage { period: wanted, obstacle: none }
 
   date = selection.service_date(earliest)
-  if date <= wanted.first { fail closures.BadClosure.too_short(earliest) }
+  if date <= wanted.first { fail Obstacle.short_trip(earliest) }
   period = Period { first: wanted.first, last: shifted(date, -1) }
   Coverage { period, obstacle: :short_trip(earliest) }
 }
@@ -125,19 +109,4 @@ fn shifted(date: Date, days: Int) -> Date {
   date.plus_days(days) else panic("it's among the timetable's dates")
 }
 
-pub fn Coverage.report(self) -> Text {
-  covers = "Covers {@period.description()}."
-  note = @next_date_note() else return covers
-
-  // The note may have names from the timetable, which mustn't be able to control the terminal.
-  "{covers}\n{printf.replace_control_chars(note)}"
-}
-
-fn Coverage.next_date_note(self) -> Text? {
-  reason = match try @obstacle {
-    :too_large(size) => "would take {size.with_commas()} bytes"
-    :short_trip(trip) => closures.short_trip_reason(trip)
-  }
-
-  "Covering {shifted(@period.last, 1)} too {reason}."
-}
+pub fn Coverage.next_date(self) -> Date { shifted(@period.last, 1) }

@@ -3,13 +3,10 @@ part main_rules
 import cli
 import io
 import printf
-import system
-import ./closures
 import ./comparison { Comparison }
-import ./coverage { Coverage, Misfit }
+import ./fitting { FitOptions }
 import ./format
 import ./legacy { Legacy, Reader }
-import ./selection { Period }
 import ./storage { BadFile, Target, open_pack, read_timetable }
 import ./timetable { Trip }
 import ./timetable_rows
@@ -23,23 +20,7 @@ type Command =
   | compare(old_pack: cli.File, new_pack: cli.File)  // list the differences between two packs
   | departures(pack: cli.File, stop: Text)  // list what leaves a stop
 
-data FitOptions {
-  max_bytes: ByteLimit,  // the size of the largest pack that fits
-  lines: List<Text>,     // choose a line, in place of all of them
-  from: Text?,           // cover the whole dates that fit, from this one (YYYY-MM-DD)
-  closed: List<Text>,    // leave out every call at this stop
-}
-
-type ByteLimit = Int where it >= 1, "has to be at least 1"
-
 Command is cli.Cli
-
-FitOptions is cli.Cli {
-  max_bytes as "--max-bytes N",
-  lines as "--line NAME",
-  from as "--from DATE",
-  closed as "--closed STOP"
-}
 
 table Outcome  | exit_code: u8 {
   done         | 0
@@ -147,32 +128,10 @@ fn write(source: Path, pack_path: Path) -> Outcome {
 
 fn fit(source: Path, pack_path: Path, options: FitOptions) -> Outcome {
   target = Target.apart_from(source, pack_path)
-  (trips, covered) = choose_trips(read_timetable(source), options)
-  pair = FilePair.of(trips)
-  size = pair.to_save().size
-  if size > options.max_bytes { fail TooLarge { size, max_bytes: options.max_bytes } }
-
+  (pair, covered) = fitting.make_pack(read_timetable(source), options)
   outcome = save_checked(target, pair)
-  if outcome == :done and covered is some(dates) { io.print_error(dates.report()) }
+  if outcome == :done and covered is some(dates) { print_summary(fitting.report(dates)) }
   outcome
-}
-
-fn choose_trips(take all_trips: List<Trip>, options: FitOptions) -> (List<Trip>, Coverage?) {
-  claim if succeeds { is_choice(result.0, result.1, old all_trips, options) }
-  claim if succeeds and (old all_trips).size > 0 { result.0.size > 0 }
-
-  closed = closures.stops_named(all_trips, options.closed)
-  from = options.from
-    else return (closures.skip_stops(selection.on_lines(all_trips, options.lines), closed), none)
-
-  wanted = Period.rest_of(all_trips, from)
-  chosen = selection.on_lines(all_trips, options.lines)
-  found = Coverage.find(chosen, closed, wanted, options.max_bytes)
-
-  // Trips are chosen while they're whole, since one may still be running only to a closed stop.
-  trips = closures.skip_stops(found.period.covered(chosen), closed)
-  if not found.period.has_own_trip(trips) { fail Misfit.no_trips(found) }
-  (trips, found)
 }
 
 fn save_checked(target: Target, pair: FilePair) -> Outcome {
@@ -187,9 +146,9 @@ fn save_checked(target: Target, pair: FilePair) -> Outcome {
 
   saved = pair.to_save()
   target.save(saved)
-  for line in compared.report() { io.print_error(line) }
+  print_summary(compared.report())
   (old_size, saved_size) = (pair.old_file.size.with_commas(), saved.size.with_commas())
-  io.print_error("Wrote {saved_size} bytes, where the old writer takes {old_size}.")
+  print_summary(["Wrote {saved_size} bytes, where the old writer takes {old_size}."])
   :done
 }
 
@@ -222,15 +181,12 @@ fn print_report(compared: Comparison) {
   for line in compared.report() { print(line) }
 }
 
-// Names come from files, and mustn't be able to control the terminal.
-fn print(line: Str) { Console.print(printf.replace_control_chars(line)) }
+fn print(line: Str) { Console.print(printable(line)) }
 
-type TooLarge { size: Int, max_bytes: Int }
-
-TooLarge is Shown {
-  fn text(self) -> LogLine {
-    system.unquoted_line(
-      "the pack needs {@size.with_commas()} bytes, but --max-bytes is {@max_bytes.with_commas()}"
-    )
-  }
+// This goes to standard error, since the pack may be going to standard output.
+fn print_summary(lines: [Text]) {
+  for line in lines { io.print_error(printable(line)) }
 }
+
+// Names come from files, and mustn't be able to control the terminal.
+fn printable(line: Str) -> Text { printf.replace_control_chars(line) }

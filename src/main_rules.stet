@@ -58,37 +58,12 @@ spec fn are_trips_of(trips: [Trip], source: Path) -> Bool {
   }
 }
 
-// These are the file's trips on the chosen lines, and with `--from`, for the dates that were
-// chosen, one of which is a trip's own service day. They lack only their calls at closed stops.
+// These are the trips that the options choose from the file's, and there's at least one.
 spec fn were_asked_for(trips: [Trip], source: Path, options: FitOptions) -> Bool {
-  last choose_trips(all_trips, _) returned choice
+  last fitting.choose_trips(all_trips, _) returned choice
     and are_trips_of(all_trips, source)
-    and is_choice(trips, choice.1, all_trips, options)
+    and fitting.is_choice(trips, choice.1, all_trips, options)
     and trips.size > 0
-}
-
-spec fn is_choice(
-  trips: [Trip],
-  covered: Coverage?,
-  all_trips: [Trip],
-  options: FitOptions,
-) -> Bool {
-  chosen = selection.trips_on(all_trips, options.lines)
-  selection.has_lines(all_trips, options.lines)
-    and closures.has_stops(all_trips, options.closed)
-    and last closures.stops_named(_, _) returned closed
-    and closures.is_set_of(closed, options.closed)
-    and match options.from {
-      none => covered is none and closures.are_open_parts(trips, chosen, closed)
-      some(from) => {
-        covered is some(found)
-          and closures.are_open_parts(trips, selection.trips_in(chosen, found.period), closed)
-          and selection.has_service_in(trips, found.period)
-          and last Period.rest_of(_, _) returned wanted
-          and wanted.is_rest_of(all_trips, from)
-          and found.is_full(chosen, closed, wanted, options.max_bytes)
-      }
-    }
 }
 
 spec fn were_compared(old_pack: cli.File, new_pack: cli.File) -> Bool {
