@@ -1,22 +1,22 @@
 // The terms of the search's claims.
 part of coverage
 
-// It has all the dates that it could, or else the pack with one more was found to be too large.
-pub spec fn Coverage.is_full(
+// It has all of the wanted dates, or the next one has a short trip, or the pack with that date was
+// found to be too large.
+pub spec fn Coverage.ends_only_at_obstacle(
   self,
-  trips: [Trip],
-  closed: Set<Text>,
+  network: Network,
   wanted: Period,
   max_bytes: Int,
 ) -> Bool {
-  last Coverage.longest(_, _, _) returned longest
-    and longest.is_longest(trips, closed, wanted)
+  last Coverage.longest(_, _) returned longest
+    and longest.is_longest(network, wanted)
     and match @obstacle {
       some(:too_large(size)) => {
         @period.first == wanted.first
           and @period.last < longest.period.last
-          and was_too_large(trips, closed, longest.period, max_bytes)
-          and was_measured(trips, closed, with_next_date(@period), size)
+          and was_too_large(network, longest.period, max_bytes)
+          and was_measured(network, with_next_date(@period), size)
           and size > max_bytes
       }
       else => self == longest
@@ -24,9 +24,9 @@ pub spec fn Coverage.is_full(
 }
 
 // None of its trips is short. It has all of the wanted dates, or the next one has a short trip.
-spec fn Coverage.is_longest(self, trips: [Trip], closed: Set<Text>, wanted: Period) -> Bool {
-  every trip in trips {
-    if selection.belongs_in(trip, @period) { closures.is_long_enough(trip, closed) }
+spec fn Coverage.is_longest(self, network: Network, wanted: Period) -> Bool {
+  every trip in network.trips {
+    if selection.belongs_in(trip, @period) { closures.is_long_enough(trip, network.closed) }
   }
     and match @obstacle {
       none => @period == wanted
@@ -34,28 +34,26 @@ spec fn Coverage.is_longest(self, trips: [Trip], closed: Set<Text>, wanted: Peri
       some(:short_trip(trip)) => {
         @period.first == wanted.first
           and @period.last < wanted.last
-          and trips.has(trip)
-          and not closures.is_long_enough(trip, closed)
+          and network.trips.has(trip)
+          and not closures.is_long_enough(trip, network.closed)
           and time.parsed_date(trip.day) is some(date)
           and time.epoch_day(date) == time.epoch_day(@period.last) + 1
       }
     }
 }
 
-spec fn was_measured(trips: [Trip], closed: Set<Text>, period: Period, size: Int) -> Bool {
-  any pack_size(packed) returned found {
-    are_packed_for(packed, trips, closed, period) and found == size
-  }
+spec fn was_measured(network: Network, period: Period, size: Int) -> Bool {
+  any pack_size(packed) returned found { are_packed_for(packed, network, period) and found == size }
 }
 
-spec fn was_too_large(trips: [Trip], closed: Set<Text>, period: Period, max_bytes: Int) -> Bool {
+spec fn was_too_large(network: Network, period: Period, max_bytes: Int) -> Bool {
   any pack_size(packed) returned size {
-    are_packed_for(packed, trips, closed, period) and size > max_bytes
+    are_packed_for(packed, network, period) and size > max_bytes
   }
 }
 
-spec fn are_packed_for(packed: [Trip], trips: [Trip], closed: Set<Text>, period: Period) -> Bool {
-  closures.are_open_parts(packed, selection.trips_in(trips, period), closed)
+spec fn are_packed_for(packed: [Trip], network: Network, period: Period) -> Bool {
+  closures.are_open_parts(packed, selection.trips_in(network.trips, period), network.closed)
 }
 
 spec fn with_next_date(period: Period) -> Period {
@@ -67,20 +65,20 @@ spec fn is_dated_by(trip: Trip, day_number: Int) -> Bool {
   time.parsed_date(trip.day) is some(date) and time.epoch_day(date) <= day_number
 }
 
-// Of the dates that the longer period adds, only the first has trips.
-spec fn adds_one_date(trips: [Trip], short: Period, long: Period) -> Bool {
+// Of the dates that the extended period adds, only the first has trips.
+spec fn adds_one_date(trips: [Trip], period: Period, extended: Period) -> Bool {
   every trip in trips {
-    is_dated_by(trip, time.epoch_day(long.last))
-      == is_dated_by(trip, time.epoch_day(short.last) + 1)
+    is_dated_by(trip, time.epoch_day(extended.last))
+      == is_dated_by(trip, time.epoch_day(period.last) + 1)
   }
 }
 
-proof fn one_more_date(trips: [Trip], short: Period, long: Period) {
-  require short.first == long.first, adds_one_date(trips, short, long)
-  claim selection.trips_in(trips, with_next_date(short)) == selection.trips_in(trips, long)
+proof fn one_more_date(trips: [Trip], period: Period, extended: Period) {
+  require period.first == extended.first, adds_one_date(trips, period, extended)
+  claim selection.trips_in(trips, with_next_date(period)) == selection.trips_in(trips, extended)
 
-  time.date_round_trip_from_day(time.epoch_day(short.last) + 1)
+  time.date_round_trip_from_day(time.epoch_day(period.last) + 1)
   prove every trip in trips {
-    selection.belongs_in(trip, with_next_date(short)) == selection.belongs_in(trip, long)
+    selection.belongs_in(trip, with_next_date(period)) == selection.belongs_in(trip, extended)
   }
 }

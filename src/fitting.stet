@@ -6,7 +6,7 @@ import cli
 import system
 import time { Date }
 import ./closures
-import ./coverage { Coverage, Obstacle }
+import ./coverage { Coverage, Network, Obstacle }
 import ./selection { Period }
 import ./timetable { Trip }
 import ./writers { FilePair }
@@ -51,25 +51,23 @@ pub fn choose_trips(take all_trips: List<Trip>, options: FitOptions) -> (List<Tr
   chosen = selection.on_lines(all_trips, options.lines)
   match wanted {
     none => (closures.skip_stops(chosen, closed), none)
-    some(period) => choose_dates(chosen, closed, period, options.max_bytes)
+    some(period) => choose_dates(Network { trips: chosen, closed }, period, options.max_bytes)
   }
 }
 
-fn choose_dates(
-  chosen: [Trip],
-  closed: Set<Text>,
-  wanted: Period,
-  max_bytes: Int,
-) -> (List<Trip>, Coverage) {
-  found = Coverage.find(chosen, closed, wanted, max_bytes) catch Obstacle(obstacle) {
+fn choose_dates(network: Network, wanted: Period, max_bytes: Int) -> (List<Trip>, Coverage) {
+  claim if succeeds {
+    is_choice_of_dates(result.0, result.1, network, wanted, max_bytes)
+  }
+
+  found = Coverage.find(network, wanted, max_bytes) catch Obstacle(obstacle) {
     match obstacle {
       :too_large(size) => fail Misfit.first_date_too_large(wanted.first, size)
       :short_trip(trip) => fail closures.BadClosure.too_short(trip)
     }
   }
 
-  // Trips are chosen while they're whole, since one may still be running only to a closed stop.
-  trips = closures.skip_stops(found.period.covered(chosen), closed)
+  trips = network.trips_for(found.period)
   if not found.period.has_own_trip(trips) { fail Misfit.no_trips(found) }
   (trips, found)
 }

@@ -17,12 +17,23 @@ pub spec fn is_choice(
     and match options.from {
       none => covered is none and closures.are_open_parts(trips, chosen, closed)
       some(from) => {
+        network = Network { trips: chosen, closed }
         covered is some(found)
-          and closures.are_open_parts(trips, selection.trips_in(chosen, found.period), closed)
-          and selection.has_service_in(trips, found.period)
           and last Period.rest_of(_, _) returned wanted
           and wanted.is_rest_of(all_trips, from)
-          and found.is_full(chosen, closed, wanted, options.max_bytes)
+          and is_choice_of_dates(trips, found, network, wanted, options.max_bytes)
       }
     }
+}
+
+spec fn is_choice_of_dates(
+  trips: [Trip],
+  found: Coverage,
+  network: Network,
+  wanted: Period,
+  max_bytes: Int,
+) -> Bool {
+  closures.are_open_parts(trips, selection.trips_in(network.trips, found.period), network.closed)
+    and selection.has_service_in(trips, found.period)
+    and found.ends_only_at_obstacle(network, wanted, max_bytes)
 }

@@ -148,7 +148,7 @@ fn save_checked(target: Target, pair: FilePair) -> Outcome {
   target.save(saved)
   print_summary(compared.report())
   (old_size, saved_size) = (pair.old_file.size.with_commas(), saved.size.with_commas())
-  print_summary(["Wrote {saved_size} bytes, where the old writer takes {old_size}."])
+  io.print_error("Wrote {saved_size} bytes, where the old writer takes {old_size}.")
   :done
 }
 
