@@ -130,8 +130,8 @@ that it leads to.
 open calls, and with the trips in the same order. That's the order of their first rows in the whole
 timetable, and a trip keeps its place even if its first row is closed. So where the rows of
 different trips are mixed, deleting a closed stop's rows by hand can give the same trips in other
-bytes. And if closing a stop brings two equal calls together, `fit` keeps both, where `write` would
-refuse those rows as a repeat.
+bytes. If closing a stop brings two equal calls together, `write` would refuse those rows as a
+repeat, so only `fit` can make that pack.
 
 ### Bad exports
 A row is refused if it has the same stop, minute and boarding as its own trip's previous row.
